@@ -1,0 +1,23 @@
+# Notes
+
+## Open questions
+SPEC.md is a short brief. Each of these has a working answer, which the owner may want to change.
+
+- **Has a team "seen" a message that it's still holding?** No. It was shown that message's hazards
+  and nothing else, so its own reports don't replace anything in it.
+- **What if two different messages have the same number,** because two radios share a call sign or
+  a team lost its log? Keeping the first would make arrival order matter, so both are kept. Nobody
+  can tell which one a counter means, so from then on no value from that call sign is replaced, and
+  its disagreements can't be settled by radio. Until a station has both messages, it can't notice.
+- **Which values does the exercise use?** Access is open, limited or blocked. A search is pending,
+  underway, suspended or complete. A hazard has any name, and is present or cleared.
+
+## Rules that must always hold
+1. A report leaves my board only when someone who had seen it reports the same field of the same
+   site. Otherwise both stay visible.
+2. The same messages give me the same board, in whatever order and however often they arrive.
+3. A message is held until every report that its author had seen is decoded, and no longer.
+4. I see a hazard as soon as its message arrives, even if that message is held.
+5. My request names every missing message that a held one depends on, and nothing else.
+6. My message says exactly which reports I had decoded, and never reuses one of my numbers.
+7. A garbled message never reaches my board.
