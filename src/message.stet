@@ -1,0 +1,87 @@
+// What a radio message says, apart from how it's spelled on the air.
+
+// A call sign, a site or a hazard. Radio has no lower case, so there's one spelling of each.
+pub type Name = Text where is_name(it)
+
+fn is_name(text: Str) -> Bool {
+  not text.is_empty()
+    and not text.starts_with("-")
+    and text.bytes.all(byte => byte is 'A'..='Z' | '0'..='9' | '-')
+}
+
+pub fn parse_name(text: Str) -> Name? { Name.of(text.upper_ascii()) }
+
+// Each team numbers its own messages from 1.
+pub type Number = Int where it >= 1
+
+pub data Id { team: Name, number: Number }
+
+pub Id is Ordered
+
+pub Id is Shown {
+  fn text(self) -> Text { "{@team}:{@number}" }
+}
+
+pub type Access = open | limited | blocked
+pub type Search = pending | underway | suspended | complete
+pub type Presence = present | cleared
+
+// Each hazard is a field of its own, so that reporting a fire can't replace a gas leak.
+pub type Field = access | hazard(Name) | search
+
+pub fn Field.label(self) -> Text {
+  match self {
+    :access => "access"
+    :hazard(name) => "hazard {name}"
+    :search => "search"
+  }
+}
+
+// A field, with its new value.
+pub type Change = access(Access) | hazard(Name, Presence) | search(Search)
+
+pub fn Change.field(self) -> Field {
+  match self {
+    :access(_) => :access
+    :hazard(name, _) => :hazard(name)
+    :search(_) => :search
+  }
+}
+
+pub fn Change.value(self) -> Text {
+  match self {
+    :access(access) => access.name
+    :hazard(_, presence) => presence.name
+    :search(search) => search.name
+  }
+}
+
+// Returns a field that more than one of the changes sets.
+pub fn repeated_field(changes: [Change]) -> Field? {
+  var fields = Set<Field>()
+  for change in changes {
+    if fields.has(change.field()) { return change.field() }
+    fields.add(change.field())
+  }
+
+  none
+}
+
+// `seen` has a counter for each other team that the author had heard from. ALPHA:3 there means
+// ALPHA's messages 1 to 3. Both lists are kept sorted, so that a repeat equals its original.
+pub data Message { id: Id, site: Name, changes: List<Change>, seen: List<Id> }
+
+pub fn Message.new(id: Id, site: Name, changes: [Change], seen: [Id]) -> Message {
+  Message {
+    id,
+    site,
+    changes: changes.sorted_by(change => change.field().label()),
+    seen: seen.sorted(),
+  }
+}
+
+// An author has seen its own earlier messages, and those that its counters cover.
+pub fn Message.had_seen(self, other: Id) -> Bool {
+  (other.team == @id.team and other.number < @id.number)
+    or @seen.any(counter => counter.team == other.team and other.number <= counter.number)
+}

@@ -1,0 +1,10 @@
+// Short ways to write the messages that tests need.
+import ./message { Message }
+import ./wire
+
+// Adds the right check to a message's words.
+pub fn line(body: Str) -> Text { "{body} {wire.check_of(body)}" }
+
+pub fn sample(body: Str) -> Message {
+  wire.parse(line(body)) catch _ { panic("a bad sample") }
+}

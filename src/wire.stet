@@ -1,0 +1,94 @@
+// How a message is spelled on the air:
+//
+//     BRAVO:2 SCHOOL A=BLOCKED +GAS -FIRE S=UNDERWAY SEEN ALPHA:3 CHARLIE:1 *1A2B
+//
+// That's its id, the site, the changes, the counters if there are any, and a check. Case and extra
+// spaces don't matter, since people copy these down by hand.
+import crc
+import ./message { Access, Change, Id, Message, Number, Search, parse_name, repeated_field }
+
+pub table Problem | reason: Str {
+  no_check        | "it doesn't end with a check such as *1A2B, so it may be cut short"
+  wrong_check     | "its check doesn't match, so it was garbled"
+  bad_id          | "it doesn't begin with a call sign and a number, such as ALPHA:1"
+  bad_site        | "it doesn't name a site"
+  bad_change      | "it has a field or a value that isn't known"
+  no_changes      | "it has no fields"
+  repeated_field  | "it sets a field twice"
+  bad_counter     | "its counters aren't one for each other team, such as BRAVO:2"
+}
+
+// This is CRC-16/CCITT-FALSE. It guards against noise, and not against forgery.
+const ccitt = crc.HighCrc.of(0x1021, 16)
+
+pub fn check_of(body: Str) -> Text { "*{ccitt.update_raw(0xffff, body).hex(4).upper_ascii()}" }
+
+fn encode_change(change: Change) -> Text {
+  match change {
+    :access(access) => "A={access.name.upper_ascii()}"
+    :hazard(name, :present) => "+{name}"
+    :hazard(name, :cleared) => "-{name}"
+    :search(search) => "S={search.name.upper_ascii()}"
+  }
+}
+
+pub fn encode(message: Message) -> Text {
+  var body = "{message.id} {message.site}"
+  for change in message.changes { body.add(" {encode_change(change)}") }
+  if not message.seen.is_empty() { body.add(" SEEN") }
+  for counter in message.seen { body.add(" {counter}") }
+  "{body} {check_of(body)}"
+}
+
+pub fn parse_number(digits: Str) -> Number? { Number.of(try digits.parse_digits(10)) }
+
+fn parse_id(word: Str) -> Id? {
+  (team, digits) = word.cut(':')
+  Id { team: try parse_name(team), number: try parse_number(try digits) }
+}
+
+fn parse_change(word: Str) -> Change? {
+  if word.strip_prefix("+") is some(name) { return :hazard(try parse_name(name), :present) }
+  if word.strip_prefix("-") is some(name) { return :hazard(try parse_name(name), :cleared) }
+  match word.cut('=') {
+    ("A", some(value)) => :access(try Access.from_name(value.lower_ascii()))
+    ("S", some(value)) => :search(try Search.from_name(value.lower_ascii()))
+    else => none
+  }
+}
+
+fn parse_changes(words: [Str]) -> List<Change> {
+  changes = words.map(word => parse_change(word) else fail Problem.bad_change)
+  if changes.is_empty() { fail Problem.no_changes }
+  if repeated_field(changes) is not none { fail Problem.repeated_field }
+  changes
+}
+
+fn parse_counters(words: [Str], author: Str) -> List<Id> {
+  counters = words.map(word => parse_id(word) else fail Problem.bad_counter)
+  teams = Set.of(counters.map(counter => counter.team))
+  if counters.is_empty() or teams.size < counters.size or teams.has(author) {
+    fail Problem.bad_counter
+  }
+
+  counters
+}
+
+// Returns the words before the check, in capitals and with single spaces, if the check matches.
+fn checked_body(line: [u8]) -> Text {
+  words = line.utf8_lossy().upper_ascii().words().list().join(" ")
+  (body, some(check)) = words.cut_last(' ') else fail Problem.no_check
+  if not check.starts_with("*") { fail Problem.no_check }
+  if check != check_of(body) { fail Problem.wrong_check }
+  body
+}
+
+pub fn parse(line: [u8]) -> Message {
+  body = checked_body(line)
+  words = body.words().list()
+  id = parse_id(words.first() else fail Problem.bad_id) else fail Problem.bad_id
+  site = parse_name(words.get(1) else fail Problem.bad_site) else fail Problem.bad_site
+  rest = words[2..]
+  at = rest.find("SEEN") else return Message(id, site, parse_changes(rest), [])
+  Message(id, site, parse_changes(rest[..at]), parse_counters(rest[at + 1..], id.team))
+}

@@ -1,0 +1,84 @@
+import ./samples { line, sample }
+
+const full = "BRAVO:12 MILL-2 A=BLOCKED -FIRE +GAS S=UNDERWAY SEEN ALPHA:3 USAR1:1"
+
+// This is the published check value of CRC-16/CCITT-FALSE.
+expect check_of("123456789") == "*29B1"
+
+test "a message has its id, site, changes and counters" {
+  expect sample(full) == Message {
+    id: Id { team: "BRAVO", number: 12 },
+    site: "MILL-2",
+    changes: [
+      :access(:blocked),
+      :hazard("FIRE", :cleared),
+      :hazard("GAS", :present),
+      :search(:underway),
+    ],
+    seen: [Id { team: "ALPHA", number: 3 }, Id { team: "USAR1", number: 1 }],
+  }
+
+  expect encode(sample(full)) == line(full)
+}
+
+test "what is written reads back" (access: Access, search: Search, own: Number, heard: Number?) {
+  seen: List<Id> = if heard is some(number) { [Id { team: "SEEN", number }] } else { [] }
+  changes: List<Change> = [:search(search), :hazard("SEEN", :cleared), :access(access)]
+  written = Message(Id { team: "A-1", number: own }, "SEEN", changes, seen)
+  expect parse(encode(written)) == written
+}
+
+test "case, spacing and the order of words don't matter" {
+  expect parse("  {line(full).lower_ascii().replace(" ", " \t")} \r") == sample(full)
+  expect sample("C:1 X +GAS A=OPEN SEEN B:1 A:2") == sample("C:1 X A=OPEN +GAS SEEN A:2 B:1")
+}
+
+test "any one wrong character is caught" {
+  good = line(full)
+  for at in 0..good.size {
+    for byte in 0..=255 {
+      var garbled = copy good.bytes
+      garbled[at] = u8(byte)
+      is_same = garbled[at].lower_ascii() == good[at].lower_ascii()
+        or (garbled[at].is_space() and good[at] == ' ')
+      if not is_same { expect parse(garbled) fails _ }
+    }
+  }
+}
+
+test "a message that's cut short at either end is caught" {
+  good = line(full)
+  for at in 1..good.size {
+    expect parse(good[..at]) fails _
+    expect parse(good[at..]) fails _
+  }
+}
+
+test "a right check doesn't excuse nonsense" {
+  expect parse(line(each("A X +GAS", "A:0 X +GAS", "A:9223372036854775808 X +GAS"))) fails :bad_id
+  expect parse(line("A:1")) fails :bad_site
+  expect parse(line("A:1 +GAS")) fails :bad_site
+  expect parse(line("A:1 X A=AJAR")) fails :bad_change
+  expect parse(line("A:1 X --GAS")) fails :bad_change
+  expect parse(line("A:1 X SEEN B:1")) fails :no_changes
+  expect parse(line("A:1 X +GAS -GAS")) fails :repeated_field
+  for counters in ["SEEN", "SEEN A:1", "SEEN B:1 B:2", "SEEN B:-1"] {
+    expect parse(line("A:2 X +GAS {counters}")) fails :bad_counter
+  }
+}
+
+table Word | text: Str {
+  id       | "A:1"
+  other_id | "B:2"
+  seen     | "SEEN"
+  access   | "A=OPEN"
+  hazard   | "+GAS"
+  dash     | "-"
+  accented | "É"
+}
+
+test "any words with a right check are refused or read back" (words: List<Word>) {
+  body = "A:2 X S=PENDING {words.map(word => word.text).join(" ")}"
+  parsed = parse(line(body.trim())) catch _ { return }
+  expect parse(encode(parsed)) == parsed
+}
