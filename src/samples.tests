@@ -1,4 +1,5 @@
 // Short ways to write the messages that tests need.
+import ./inbox { Inbox }
 import ./message { Message }
 import ./wire
 
@@ -7,4 +8,10 @@ pub fn line(body: Str) -> Text { "{body} {wire.check_of(body)}" }
 
 pub fn sample(body: Str) -> Message {
   wire.parse(line(body)) catch _ { panic("a bad sample") }
+}
+
+pub fn inbox_of(bodies: [Text]) -> Inbox {
+  var inbox = Inbox()
+  _ = inbox.receive(bodies.map(body => sample(body)))
+  inbox
 }

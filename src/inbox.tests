@@ -1,0 +1,37 @@
+import ./samples { inbox_of, sample }
+
+fn ids(messages: [Message]) -> Text { messages.map(message => "{message.id}").join(" ") }
+
+test "a message waits for its author's earlier ones" {
+  var inbox = inbox_of(["A:3 X +GAS", "A:1 X A=OPEN"])
+  expect ids(inbox.decoded.messages) == "A:1" and ids(inbox.held) == "A:3"
+  _ = inbox.receive([sample("A:2 Y A=OPEN")])
+  expect ids(inbox.decoded.messages) == "A:1 A:2 A:3" and inbox.held.is_empty()
+}
+
+test "a message waits for all that its counters cover" {
+  var inbox = inbox_of(["B:1 X +GAS SEEN A:2", "A:2 X A=OPEN", "C:1 Y A=OPEN"])
+  expect ids(inbox.decoded.messages) == "C:1"
+  _ = inbox.receive([sample("A:1 Y A=OPEN")])
+  expect ids(inbox.decoded.messages) == "C:1 A:1 A:2 B:1"
+}
+
+test "a repeat is dropped, whether the original is decoded or held" {
+  var inbox = inbox_of(["A:1 X +GAS", "A:3 X -GAS"])
+  fresh = inbox.receive(["A:1 X +GAS", "A:3 X -GAS", "B:1 X +GAS", "B:1 X +GAS"].map(sample))
+  expect ids(fresh) == "B:1" and ids(inbox.messages()) == "A:1 B:1 A:3"
+}
+
+test "counters that leave out what a cited report had seen still decode" {
+  inbox = inbox_of(["D:1 X +GAS SEEN C:1", "C:1 X +GAS SEEN A:2", "A:2 X -GAS", "A:1 X +GAS"])
+  expect ids(inbox.decoded.messages) == "A:1 A:2 C:1 D:1"
+}
+
+test "messages that cite each other stay held" {
+  expect ids(inbox_of(["A:1 X +GAS SEEN B:1", "B:1 X -GAS SEEN A:1"]).held) == "A:1 B:1"
+}
+
+test "the largest counters don't overflow" {
+  top = Int.max_value()
+  expect inbox_of(["A:{top} X +GAS SEEN B:{top} C:{top}"]).held.size == 1
+}
