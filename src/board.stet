@@ -14,23 +14,28 @@ pub fn reports_in(message: Message) -> List<Report> {
   message.changes.map(change => Report { source: message.id, site: message.site, change })
 }
 
-pub type Board { pub readonly standing: Map<Topic, List<Report>> }
+pub type Board { pub readonly standing: Map<Topic, List<Report>>, shared_call_signs: Set<Name> }
 
 // Each message has to come after those that its author had seen.
-pub fn Board.new(decoded: [Message]) -> Board {
-  var board = Board { standing: Map() }
+pub fn Board.new(decoded: [Message], shared_call_signs: Set<Name>) -> Board {
+  var board = Board { standing: Map(), shared_call_signs }
   for message in decoded { board.apply(message) }
   board
 }
 
-pub fn Board.of(inbox: Inbox) -> Board { Board(inbox.decoded.messages) }
+pub fn Board.of(inbox: Inbox) -> Board { Board(inbox.decoded.messages, inbox.shared_call_signs()) }
 
 pub fn Board.reports_on(self, topic: Topic) -> List<Report> { @standing.get(topic) else [] }
+
+// If two logs share a call sign, a counter for it doesn't say whose messages were seen.
+fn surely_saw(message: Message, source: Id, shared_call_signs: Set<Name>) -> Bool {
+  message.had_seen(source) and not shared_call_signs.has(source.team)
+}
 
 pub fn Board.apply(edit self, message: Message) {
   for report in reports_in(message) {
     edit reports = @standing.get_or_insert(report.topic(), [])
-    reports.retain(earlier => not message.had_seen(earlier.source))
+    reports.retain(earlier => not surely_saw(message, earlier.source, @shared_call_signs))
     reports.push(report)
   }
 }

@@ -41,3 +41,15 @@ test "a held message shows its hazards, and clears none" {
   expect held_hazards(inbox_of(bodies).held).map(report => report.change)
     == [:hazard("FIRE", :present)]
 }
+
+test "nothing from a shared call sign is replaced, whichever message came first" {
+  for rest in [["A:1 X A=OPEN", "A:1 X A=BLOCKED"], ["A:1 X A=BLOCKED", "A:1 X A=OPEN"]] {
+    expect summary(reports(["B:1 X A=LIMITED SEEN A:1", rest[0], rest[1]]))
+      == "A:1 blocked, A:1 open, B:1 limited"
+  }
+}
+
+test "a shared call sign can still correct another team" {
+  expect summary(reports(["B:1 X A=OPEN", "A:1 X A=BLOCKED SEEN B:1", "A:1 Y A=OPEN"]))
+    == "A:1 blocked"
+}

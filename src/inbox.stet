@@ -39,6 +39,19 @@ pub fn Inbox.new() -> Inbox { Inbox { decoded: Decoded {}, held: [] } }
 
 pub fn Inbox.messages(self) -> List<Message> { @decoded.messages + @held }
 
+// Returns each id that different messages share, as they do if two logs use one call sign.
+pub fn Inbox.clashes(self) -> Set<Id> {
+  var ids = Set<Id>(), clashes = Set<Id>()
+  for message in @messages() {
+    if ids.has(message.id) { clashes.add(message.id) }
+    ids.add(message.id)
+  }
+
+  clashes
+}
+
+pub fn Inbox.shared_call_signs(self) -> Set<Name> { Set.of(@clashes().map(id => id.team)) }
+
 // Adds the messages and decodes all that it can. Returns those that weren't repeats.
 pub fn Inbox.receive(edit self, arrivals: [Message]) -> List<Message> {
   fresh = Set.of(arrivals).difference(Set.of(@messages())).keys()

@@ -35,3 +35,9 @@ test "the largest counters don't overflow" {
   top = Int.max_value()
   expect inbox_of(["A:{top} X +GAS SEEN B:{top} C:{top}"]).held.size == 1
 }
+
+test "different messages with one id are both kept, and noticed even while one is held" {
+  inbox = inbox_of(["A:1 X +GAS", "A:1 X +FIRE SEEN C:1", "B:1 X +GAS", "B:1 X +GAS"])
+  expect ids(inbox.messages()) == "A:1 B:1 A:1"
+  expect inbox.shared_call_signs().keys() == ["A"]
+}
