@@ -1,0 +1,38 @@
+import ./samples { inbox_of }
+
+fn request_after(bodies: [Text]) -> Text? { encode(missing(inbox_of(bodies))) }
+
+expect request_after([]) is none
+expect request_after(["A:1 X +GAS", "B:1 X -GAS SEEN A:1"]) is none
+expect request_after(["A:1 X +GAS SEEN B:1", "B:1 X -GAS SEEN A:1"]) is none
+
+test "a request leaves out what's decoded or held" {
+  expect request_after(["C:1 X +GAS SEEN A:7 B:1", "A:6 X +GAS", "A:5 X +GAS", "A:1 X +GAS"])
+    == "NEED A:2-4,7 B:1"
+}
+
+test "a huge counter makes a short request" {
+  top = Int.max_value()
+  expect request_after(["B:1 X +GAS SEEN A:{top}"]) == "NEED A:1-{top}"
+  expect request_after(["B:1 X +GAS SEEN A:{top}", "A:{top} X +GAS"]) == "NEED A:1-{top - 1}"
+}
+
+test "a request reads back" (runs: List<(Bool, Number, Number)>) {
+  spans = runs.map(((is_alpha, a, b)) => Span {
+    team: if is_alpha { "ALPHA" } else { "NEED" },
+    first: min(a, b),
+    last: max(a, b),
+  })
+
+  if encode(spans) is some(line) { expect parse(line.lower_ascii()) == spans }
+}
+
+test "a malformed request is refused" {
+  expect parse(each("", "NEED", "A", "A:", "A:0", "A:3-2", "A:1,", "A:-2", ":1", "A:1-2-3")) is none
+}
+
+test "an answer has the messages that were asked for, decoded or held" {
+  inbox = inbox_of(["A:1 X +GAS", "A:2 X -GAS", "A:4 X +GAS", "B:1 X +GAS", "C:1 X +GAS"])
+  spans = parse("B:1-3 A:2-") else panic("a bad request")
+  expect answer(inbox, spans).map(message => "{message.id}") == ["A:2", "A:4", "B:1"]
+}
