@@ -1,13 +1,23 @@
 // Every message that a station has, each either decoded or held for the reports that it depends on.
-import ./message { Id, Message, Name }
+import ./message { Id, Message, Name, Number }
 
 // The decoded messages, each after all that its author had seen. So a team's are numbered from 1
 // with no gap, and a count for each team says which they are.
-pub type Decoded { pub readonly messages: List<Message> = [], counts: Map<Name, Int> = Map() }
+pub type Decoded { pub readonly messages: List<Message> = [], counts: Map<Name, Number> = Map() }
 
 pub fn Decoded.count(self, team: Name) -> Int { @counts.get(team) else 0 }
 
 pub fn Decoded.has(self, id: Id) -> Bool { id.number <= @count(id.team) }
+
+// Returns the counters for a new message by this author.
+pub fn Decoded.counters(self, author: Name) -> List<Id> {
+  var counters = List<Id>()
+  for team, number in @counts {
+    if team != author { counters.push(Id { team, number }) }
+  }
+
+  counters
+}
 
 fn Decoded.can_add(self, message: Message) -> Bool {
   message.id.number - 1 <= @count(message.id.team) and message.seen.all(counter => @has(counter))

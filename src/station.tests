@@ -1,0 +1,34 @@
+import ./samples { inbox_of, sample }
+
+// Returns what team A sends about site X, after these messages, when it finds these fields.
+fn sent(bodies: [Text], fields: Str) -> Message? {
+  Station { call_sign: "A", inbox: inbox_of(bodies) }.compose("X", sample("A:1 X {fields}").changes)
+}
+
+expect sent([], "A=OPEN -GAS") == sample("A:1 X A=OPEN -GAS")
+
+test "the counters cover what's decoded, and not what's held" {
+  bodies: List<Text> = ["A:1 Y +GAS", "C:1 Y +GAS", "B:1 Y +GAS", "B:2 Y -GAS", "B:4 X +GAS"]
+  expect sent(bodies, "A=OPEN") == sample("A:2 X A=OPEN SEEN B:2 C:1")
+}
+
+test "only changed fields are sent" {
+  expect sent(["B:1 X A=OPEN +GAS"], "A=OPEN -GAS") == sample("A:1 X -GAS SEEN B:1")
+  expect sent(["B:1 X A=OPEN +GAS"], "A=OPEN +GAS") is none
+}
+
+test "taking one side of a dispute is a change" {
+  expect sent(["B:1 X A=OPEN", "C:1 X A=BLOCKED"], "A=OPEN") == sample("A:1 X A=OPEN SEEN B:1 C:1")
+}
+
+test "a hazard is sent again if a held message is about to clear it" {
+  expect sent(["B:1 X +GAS", "B:3 X -GAS"], "+GAS") == sample("A:1 X +GAS SEEN B:1")
+}
+
+test "a station that lacks its own messages doesn't reuse their numbers" {
+  expect sent(["A:2 Y +GAS"], "A=OPEN") fails :own_messages_missing
+  expect sent(["B:1 Y +GAS SEEN A:1"], "A=OPEN") fails :own_messages_missing
+  expect sent(["B:1 Y +GAS SEEN A:1", "A:1 Y -GAS"], "A=OPEN") == sample("A:2 X A=OPEN SEEN B:1")
+}
+
+expect sent(["A:1 Y +GAS", "A:1 Z +GAS"], "A=OPEN") fails :call_sign_shared
