@@ -92,3 +92,6 @@ pub fn parse(line: [u8]) -> Message {
   at = rest.find("SEEN") else return Message(id, site, parse_changes(rest), [])
   Message(id, site, parse_changes(rest[..at]), parse_counters(rest[at + 1..], id.team))
 }
+
+// A log or a transcript may have blank lines, and remarks that begin with #.
+pub fn is_remark(line: [u8]) -> Bool { line.trim().is_empty() or line.trim().starts_with("#") }

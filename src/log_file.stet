@@ -1,0 +1,56 @@
+// A station's log is a text file: a heading with its call sign, and then each message as it's
+// spelled on the air. So a log can be read by eye, or given to another station as a transcript.
+import io
+import ./inbox { Inbox }
+import ./message { Message, Name, parse_name }
+import ./station { Station }
+import ./wire
+
+const heading = "# sitrep log of "
+
+pub type Unreadable = missing | not_a_log | damaged(line_number: Int)
+
+pub fn create(path: Path, call_sign: Name) { io.save_new(path, "{heading}{call_sign}\n") }
+
+// A damaged line isn't skipped. It could be the station's last message, whose number would be
+// reused.
+fn parse(contents: [u8]) -> Station {
+  text = contents.utf8_lossy()
+  (first_line, _) = text.cut('\n')
+  name = first_line.trim().strip_prefix(heading) else fail Unreadable.not_a_log
+  call_sign = parse_name(name) else fail Unreadable.not_a_log
+  var messages = List<Message>()
+  for at, line in text.lines() {
+    if wire.is_remark(line) { continue }
+    messages.push(wire.parse(line) catch _ { fail Unreadable.damaged(at + 1) })
+  }
+
+  var inbox = Inbox()
+  _ = inbox.receive(messages)
+  Station { call_sign, inbox }
+}
+
+pub fn load(path: Path) -> Station {
+  parse(io.read(path) catch io.Error { reason: :missing, .. } { fail Unreadable.missing })
+}
+
+fn with_lines(contents: [u8], messages: [Message]) -> List<u8> {
+  var extended = copy contents
+  if not extended.ends_with("\n") { extended.push('\n') }
+  for message in messages { extended.extend("{wire.encode(message)}\n") }
+  extended
+}
+
+// Saves the messages that `choose` returns, all or none, while other runs wait. Returns those that
+// weren't repeats.
+pub fn add<E>(path: Path, choose: readonly fn(Station) -> List<Message> fails E) -> List<Message> {
+  var fresh = List<Message>()
+  io.update(path, saved => {
+    contents = saved else fail Unreadable.missing
+    var station = parse(contents)
+    fresh = station.inbox.receive(choose(station))
+    with_lines(contents, fresh)
+  })
+
+  fresh
+}
