@@ -32,6 +32,11 @@ fn surely_saw(message: Message, source: Id, shared_call_signs: Set<Name>) -> Boo
   message.had_seen(source) and not shared_call_signs.has(source.team)
 }
 
+// Returns whether the message would replace this report on one of its topics.
+pub fn Board.would_replace(self, message: Message, earlier: Report) -> Bool {
+  surely_saw(message, earlier.source, @shared_call_signs)
+}
+
 pub fn Board.apply(edit self, message: Message) {
   for report in reports_in(message) {
     edit reports = @standing.get_or_insert(report.topic(), [])

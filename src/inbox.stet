@@ -62,8 +62,12 @@ pub fn Inbox.clashes(self) -> Set<Id> {
 
 pub fn Inbox.shared_call_signs(self) -> Set<Name> { Set.of(@clashes().map(id => id.team)) }
 
-// Adds the messages and decodes all that it can. Returns those that weren't repeats.
-pub fn Inbox.receive(edit self, arrivals: [Message]) -> List<Message> {
+// `fresh` has the arrivals that weren't repeats. `decoded_before` is how many were already decoded.
+pub data Receipt { fresh: List<Message>, decoded_before: Size }
+
+// Adds the messages and decodes all that it can.
+pub fn Inbox.receive(edit self, arrivals: [Message]) -> Receipt {
+  decoded_before = @decoded.messages.size
   fresh = Set.of(arrivals).difference(Set.of(@messages())).keys()
 
   // The order is only for speed. By depth, one pass is enough unless counters were made by hand.
@@ -75,5 +79,5 @@ pub fn Inbox.receive(edit self, arrivals: [Message]) -> List<Message> {
   }
 
   @held = waiting
-  fresh
+  Receipt { fresh, decoded_before }
 }

@@ -18,8 +18,8 @@ test "a message waits for all that its counters cover" {
 
 test "a repeat is dropped, whether the original is decoded or held" {
   var inbox = inbox_of(["A:1 X +GAS", "A:3 X -GAS"])
-  fresh = inbox.receive(["A:1 X +GAS", "A:3 X -GAS", "B:1 X +GAS", "B:1 X +GAS"].map(sample))
-  expect ids(fresh) == "B:1" and ids(inbox.messages()) == "A:1 B:1 A:3"
+  receipt = inbox.receive(["A:1 X +GAS", "A:3 X -GAS", "B:1 X +GAS", "B:1 X +GAS"].map(sample))
+  expect ids(receipt.fresh) == "B:1" and ids(inbox.messages()) == "A:1 B:1 A:3"
 }
 
 test "counters that leave out what a cited report had seen still decode" {

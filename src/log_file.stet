@@ -1,7 +1,7 @@
 // A station's log is a text file: a heading with its call sign, and then each message as it's
 // spelled on the air. So a log can be read by eye, or given to another station as a transcript.
 import io
-import ./inbox { Inbox }
+import ./inbox { Inbox, Receipt }
 import ./message { Message, Name, parse_name }
 import ./station { Station }
 import ./wire
@@ -41,16 +41,20 @@ fn with_lines(contents: [u8], messages: [Message]) -> List<u8> {
   extended
 }
 
-// Saves the messages that `choose` returns, all or none, while other runs wait. Returns those that
-// weren't repeats.
-pub fn add<E>(path: Path, choose: readonly fn(Station) -> List<Message> fails E) -> List<Message> {
-  var fresh = List<Message>()
+// Saves the messages that `choose` returns, all or none, while other runs wait.
+pub fn add<E>(
+  path: Path,
+  choose: readonly fn(Station) -> List<Message> fails E,
+) -> (Inbox, Receipt) {
+  var outcome: (Inbox, Receipt)? = none
   io.update(path, saved => {
     contents = saved else fail Unreadable.missing
     var station = parse(contents)
-    fresh = station.inbox.receive(choose(station))
-    with_lines(contents, fresh)
+    receipt = station.inbox.receive(choose(station))
+    extended = with_lines(contents, receipt.fresh)
+    outcome = (take station.inbox, receipt)
+    extended
   })
 
-  fresh
+  outcome else panic("an update that succeeds has called its closure")
 }

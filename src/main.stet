@@ -1,10 +1,11 @@
 // sitrep: writes and decodes rescue teams' radio updates. README.md shows each command.
 import cli
 import io
+import printf
 import system
 import ./display
 import ./log_file
-import ./message { Access, Change, Name, Search, parse_name, repeated_field }
+import ./message { Access, Change, Message, Name, Search, parse_name, repeated_field }
 import ./station { Refusal }
 import ./wire
 
@@ -12,6 +13,7 @@ import ./wire
 type Command =
   | init(log: cli.File, call_sign: Text)        // start a station's log
   | write(log: cli.File, site: Text, Findings)  // print a message with what has changed at a site
+  | receive(log: cli.File, file: cli.File?)     // decode messages from a file or standard input
   | board(log: cli.File)                        // show sites, disagreements and what's missing
 
 Command is cli.Cli
@@ -33,6 +35,8 @@ type Failure = usage(Text) | output_lost(Text)
 fn print(text: Str) {
   io.write_stdout(text) catch e { fail Failure.output_lost("{e.unquoted()}") }
 }
+
+fn print_lines(lines: [Text]) { print(lines.map(line => "{line}\n").join("")) }
 
 fn complain(exit_code: u8, message: Str) -> u8 {
   io.report(exit_code, "sitrep: {system.unquoted_line(message)}")
@@ -60,22 +64,51 @@ fn Findings.changes(self) -> List<Change> {
 
 // The message is saved before it's printed, so its number can't go on the air twice.
 fn write(log: Path, site: Name, findings: [Change]) {
-  written = log_file.add(log, station => {
+  (_, receipt) = log_file.add(log, station => {
     if station.compose(site, findings) is some(message) { [message] } else { [] }
   })
 
-  [message] = written else {
+  [message] = receipt.fresh else {
     io.print_error("sitrep: nothing to send, since the board already shows that for {site}")
     return
   }
 
-  print("{wire.encode(message)}\n")
+  print_lines([wire.encode(message)])
+}
+
+fn receive_batch(log: Path, messages: [Message]) {
+  (inbox, receipt) = log_file.add(log, _ => messages)
+  repeats = messages.size - receipt.fresh.size
+  if repeats > 0 {
+    print_lines(["ignored {repeats.with_noun("repeat", "repeats")}"])
+  }
+
+  print_lines(display.news(inbox, receipt))
+}
+
+// A bad line doesn't hold up the others. It's shown, since a person may still make out a hazard.
+fn receive(log: Path, file: Path?) -> u8 {
+  var input = io.reader_or_stdin(file)
+  var batch = List<Message>(), line_number = 0, exit_code: u8 = 0
+  while input.read_line() is some(line) {
+    line_number += 1
+    if not wire.is_remark(line) {
+      batch.push(wire.parse(line)) catch problem {
+        shown = printf.replace_control_chars(line.utf8_lossy())
+        exit_code = complain(1, "line {line_number} is left out: {problem.reason}: {shown}")
+      }
+    }
+  }
+
+  receive_batch(log, batch)
+  exit_code
 }
 
 fn run(command: Command) -> u8 {
   match command {
     :init(log, call_sign) => log_file.create(log.path(), name_of(call_sign))
     :write(log, site, findings) => write(log.path(), name_of(site), findings.changes())
+    :receive(log, file) => return receive(log.path(), file?.path())
     :board(log) => print(display.overview(log_file.load(log.path()).inbox))
   }
 

@@ -5,7 +5,7 @@ import server/scenarios {
 }
 import ./samples { line }
 
-// Runs a test's commands on a machine that has the empty logs `a`, `b` and `hq`.
+// Runs a test's commands on a machine that has the empty logs `a`, `b` and `hq`, and a transcript.
 fn with_logs(scene: fn()) {
   scenarios.run(
     main,
@@ -14,6 +14,7 @@ fn with_logs(scene: fn()) {
       ("a", "# sitrep log of A\n"),
       ("b", "# sitrep log of B\n"),
       ("hq", "# sitrep log of HQ\n"),
+      ("radio", lines(["B:1 MILL +GAS", "B:3 MILL +FIRE"])),
     ],
     scene,
   )
@@ -89,9 +90,67 @@ test "a message whose output was lost keeps its number" with scenarios {
   })
 }
 
+test "receive tells a correction from a disagreement" with scenarios {
+  with_logs(() => {
+    write_file("radio", lines(["B:1 MILL A=BLOCKED SEEN A:1", "A:1 MILL A=OPEN +GAS"]))
+    expect run_command("receive hq radio") == CommandResult {
+      stdout: "A:1 MILL access open: new\nA:1 MILL hazard GAS present: new\n"
+        + "B:1 MILL access blocked: corrects open (A:1)\n",
+    }
+
+    expect run_command("receive hq", lines(["C:1 MILL A=LIMITED +GAS"])).stdout
+      == "C:1 MILL access limited: DISAGREES with blocked (B:1)\n"
+        + "C:1 MILL hazard GAS present: agrees with present (A:1)\n"
+
+    settled = run_command("write hq mill --access blocked").stdout
+    expect settled == lines(["HQ:1 MILL A=BLOCKED SEEN A:1 B:1 C:1"])
+    expect run_command("receive a hq").stdout
+      .ends_with("HQ:1 MILL access blocked: confirms blocked (B:1); corrects limited (C:1)\n")
+  })
+}
+
+test "receive shows a held message's hazards, and decodes it when its context comes"
+    with scenarios {
+  with_logs(() => {
+    late = lines(["A:2 MILL A=BLOCKED +GAS"])
+    expect run_command("receive hq", late).stdout
+      == "A:2 MILL held: waits for A:1\nA:2 MILL hazard GAS present: AWAITING CONTEXT\nNEED A:1\n"
+    expect run_command("receive hq", late).stdout == "ignored 1 repeat\nNEED A:1\n"
+    expect run_command("receive hq", lines(["A:1 MILL A=OPEN"])).stdout
+      == "A:1 MILL access open: new\nA:2 MILL access blocked: corrects open (A:1)\n"
+        + "A:2 MILL hazard GAS present: new\n"
+  })
+}
+
+test "receive reports a garbled line, and keeps the others" with scenarios {
+  with_logs(() => {
+    input = "# shift 1\n\nA:1 MILL +GAS *0000\n{line("B:1 MILL +FIRE")}"
+    expect run_command("receive hq", input) == CommandResult {
+      ..refused(
+        1,
+        "line 3 is left out: its check doesn't match, so it was garbled: A:1 MILL +GAS *0000",
+      ),
+      stdout: "B:1 MILL hazard FIRE present: new\n",
+    }
+
+    expect read_file("hq") == "# sitrep log of HQ\n{lines(["B:1 MILL +FIRE"])}"
+  })
+}
+
+test "a station that hears another use its call sign is warned, and can't write" with scenarios {
+  with_logs(() => {
+    _ = run_command("write a mill --hazard gas")
+    expect run_command("receive a", lines(["A:1 MILL -GAS"])).stdout
+      .contains("share the call sign A")
+    expect run_command("write a mill --access open")
+      == refused(1, "not written: {explain(:call_sign_shared)}")
+  })
+}
+
 table Concurrent | arguments: Str {
   write_gas      | "write a mill --hazard gas"
   write_clear    | "write a mill --clear gas"
+  receive        | "receive a radio"
   board          | "board a"
 }
 
@@ -100,5 +159,9 @@ test "two commands at once act as if one ran after the other" with scenarios {
 }
 
 test "whatever fails, a log is the old one or the new one" with scenarios {
-  with_logs(() => check_all_or_nothing("write a mill --hazard gas", reads: ["board a"]))
+  with_logs(
+    () => check_all_or_nothing(each("write a mill --hazard gas", "receive a radio"), reads: [
+      "board a",
+    ])
+  )
 }
