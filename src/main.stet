@@ -6,6 +6,7 @@ import system
 import ./display
 import ./log_file
 import ./message { Access, Change, Message, Name, Search, parse_name, repeated_field }
+import ./request
 import ./station { Refusal }
 import ./wire
 
@@ -15,6 +16,8 @@ type Command =
   | write(log: cli.File, site: Text, Findings)  // print a message with what has changed at a site
   | receive(log: cli.File, file: cli.File?)     // decode messages from a file or standard input
   | board(log: cli.File)                        // show sites, disagreements and what's missing
+  | request(log: cli.File)                      // print a request for the missing messages
+  | resend(log: cli.File, request: List<Text>)  // print the messages that a request names
 
 Command is cli.Cli
 
@@ -92,7 +95,9 @@ fn receive(log: Path, file: Path?) -> u8 {
   var batch = List<Message>(), line_number = 0, exit_code: u8 = 0
   while input.read_line() is some(line) {
     line_number += 1
-    if not wire.is_remark(line) {
+
+    // Other stations' requests share the channel, and aren't mistakes.
+    if not wire.is_remark(line) and not request.is_request(line) {
       batch.push(wire.parse(line)) catch problem {
         shown = printf.replace_control_chars(line.utf8_lossy())
         exit_code = complain(1, "line {line_number} is left out: {problem.reason}: {shown}")
@@ -104,12 +109,28 @@ fn receive(log: Path, file: Path?) -> u8 {
   exit_code
 }
 
+fn print_request(log: Path) {
+  spans = request.missing(log_file.load(log).inbox)
+  if request.encode(spans) is some(line) { print_lines([line]) }
+}
+
+fn resend(log: Path, words: [Text]) -> u8 {
+  spans = request.parse(words.join(" "))
+    else fail Failure.usage("expected a request such as NEED ALPHA:2-4,7 BRAVO:1")
+  messages = request.answer(log_file.load(log).inbox, spans)
+  if messages.is_empty() { return complain(1, "this log has none of those messages") }
+  print_lines(messages.map(message => wire.encode(message)))
+  0
+}
+
 fn run(command: Command) -> u8 {
   match command {
     :init(log, call_sign) => log_file.create(log.path(), name_of(call_sign))
     :write(log, site, findings) => write(log.path(), name_of(site), findings.changes())
     :receive(log, file) => return receive(log.path(), file?.path())
     :board(log) => print(display.overview(log_file.load(log.path()).inbox))
+    :request(log) => print_request(log.path())
+    :resend(log, words) => return resend(log.path(), words)
   }
 
   0

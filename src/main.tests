@@ -87,6 +87,7 @@ test "a message whose output was lost keeps its number" with scenarios {
     process.close_output()
     expect process.wait_for_exit(1m) == 3
     expect run_command("write a mill --hazard fire").stdout == lines(["A:2 MILL +FIRE"])
+    expect run_command("resend a a:1").stdout == lines(["A:1 MILL +GAS"])
   })
 }
 
@@ -144,6 +145,32 @@ test "a station that hears another use its call sign is warned, and can't write"
       .contains("share the call sign A")
     expect run_command("write a mill --access open")
       == refused(1, "not written: {explain(:call_sign_shared)}")
+  })
+}
+
+test "a request and its answer release what was held" with scenarios {
+  with_logs(() => {
+    _ = run_command("write a mill --hazard gas")
+    _ = run_command("receive b a")
+    _ = run_command("receive hq", run_command("write b mill --clear gas").stdout)
+    need = run_command("request hq").stdout
+    expect need == "NEED A:1\n"
+
+    answer = run_command("resend b {need.trim()}").stdout
+    expect answer == lines(["A:1 MILL +GAS"])
+    expect run_command("receive hq", need + answer) == CommandResult {
+      stdout: "A:1 MILL hazard GAS present: new\nB:1 MILL hazard GAS cleared: corrects present (A:1)\n",
+    }
+
+    expect run_command("request hq") == CommandResult {}
+  })
+}
+
+test "resend says when it can't answer" with scenarios {
+  with_logs(() => {
+    expect run_command("resend a B:1") == refused(1, "this log has none of those messages")
+    expect run_command("resend a B")
+      == refused(2, "expected a request such as NEED ALPHA:2-4,7 BRAVO:1")
   })
 }
 
