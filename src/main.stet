@@ -3,6 +3,7 @@ import cli
 import io
 import printf
 import system
+import tasks
 import ./display
 import ./log_file
 import ./message { Access, Change, Message, Name, Search, parse_name, repeated_field }
@@ -79,7 +80,7 @@ fn write(log: Path, site: Name, findings: [Change]) {
   print_lines([wire.encode(message)])
 }
 
-fn receive_batch(log: Path, messages: [Message]) {
+fn receive_messages(log: Path, messages: [Message]) {
   (inbox, receipt) = log_file.add(log, _ => messages)
   repeats = messages.size - receipt.fresh.size
   if repeats > 0 {
@@ -89,23 +90,49 @@ fn receive_batch(log: Path, messages: [Message]) {
   print_lines(display.news(inbox, receipt))
 }
 
+// Returns the message, or none for a remark or another station's request.
+fn parse_radio_line(line: [u8]) -> Message? {
+  if wire.is_remark(line) or request.is_request(line) { none } else { wire.parse(line) }
+}
+
+// Each batch reads and saves the whole log, so a backlog has to come in a few large ones. But a
+// hazard on a live feed mustn't wait for the next line.
+const gathering_time = 100ms
+
+// Waits for a line, and returns it with those that soon follow. A file is one batch.
+fn read_batch(edit input: io.Reader) -> List<List<u8>>? {
+  var lines: List<List<u8>> = [try input.read_line()]
+  limit = if input.size() is none { gathering_time } else { forever }
+
+  // Time may run out, which loses nothing. Any other failure comes again at the next read.
+  tasks.limit_waits(limit, () => {
+    while input.read_line() is some(line) { lines.push(line) }
+  }) catch _ {}
+
+  lines
+}
+
 // A bad line doesn't hold up the others. It's shown, since a person may still make out a hazard.
 fn receive(log: Path, file: Path?) -> u8 {
+  _ = log_file.load(log)  // Find a mistyped log now, and not when the first message comes.
   var input = io.reader_or_stdin(file)
-  var batch = List<Message>(), line_number = 0, exit_code: u8 = 0
-  while input.read_line() is some(line) {
-    line_number += 1
-
-    // Other stations' requests share the channel, and aren't mistakes.
-    if not wire.is_remark(line) and not request.is_request(line) {
-      batch.push(wire.parse(line)) catch problem {
+  var line_number = 0, exit_code: u8 = 0
+  while read_batch(edit input) is some(lines) {
+    var messages = List<Message>()
+    for line in lines {
+      line_number += 1
+      parsed = parse_radio_line(line) catch problem {
         shown = printf.replace_control_chars(line.utf8_lossy())
         exit_code = complain(1, "line {line_number} is left out: {problem.reason}: {shown}")
+        continue
       }
+
+      if parsed is some(message) { messages.push(message) }
     }
+
+    if not messages.is_empty() { receive_messages(log, messages) }
   }
 
-  receive_batch(log, batch)
   exit_code
 }
 

@@ -1,7 +1,7 @@
 // These tests run the real main on a simulated machine.
 import server/scenarios {
-  CommandResult, check_all_or_nothing, check_concurrent, read_file, run_command, start_command,
-  write_file,
+  CommandResult, becomes_true, check_all_or_nothing, check_concurrent, read_file, run_command,
+  start_command, write_file,
 }
 import ./samples { line }
 
@@ -59,7 +59,7 @@ test "a mistake on the command line writes nothing" with scenarios {
 
 test "a log that can't be read is left alone" with scenarios {
   with_logs(() => {
-    expect run_command(each("board c", "write c mill --access open"))
+    expect run_command(each("board c", "receive c", "write c mill --access open"))
       == refused(2, "there's no such log. Start one with init")
     expect read_file("c") is none
 
@@ -171,6 +171,23 @@ test "resend says when it can't answer" with scenarios {
     expect run_command("resend a B:1") == refused(1, "this log has none of those messages")
     expect run_command("resend a B")
       == refused(2, "expected a request such as NEED ALPHA:2-4,7 BRAVO:1")
+  })
+}
+
+test "on a live feed, a hazard is shown at once, and other commands can use the log"
+    with scenarios {
+  with_logs(() => {
+    feed = start_command("receive hq")
+    (start, rest) = (line("A:1 MILL A=OPEN")[..8], line("A:1 MILL A=OPEN")[8..])
+    feed.type_text("{line("A:2 MILL +GAS")}\n{start}")
+    expect becomes_true(1s, () => feed.stdout().contains("GAS present: AWAITING CONTEXT"))
+    expect run_command("board hq").stdout.contains("AWAITING CONTEXT")
+    expect run_command("write hq mill --access blocked").stdout == lines(["HQ:1 MILL A=BLOCKED"])
+
+    feed.type_text("{rest}\n")
+    feed.close_input()
+    expect feed.wait_for_exit(1s) == 0
+    expect feed.stdout().contains("A:1 MILL access open: DISAGREES with blocked (HQ:1)\n")
   })
 }
 

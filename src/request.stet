@@ -65,10 +65,6 @@ pub fn encode(spans: [Span]) -> Text? {
   line
 }
 
-pub fn is_request(line: [u8]) -> Bool {
-  line.words().first() is some(word) and word.equals_no_case_ascii("NEED")
-}
-
 // Reads `2`, `2-4`, or `2-` for all from 2 on.
 fn parse_span(team: Name, numbers: Str) -> Span? {
   (start, end) = numbers.cut('-')
@@ -82,11 +78,15 @@ fn parse_span(team: Name, numbers: Str) -> Span? {
   if first <= last { Span { team, first, last } } else { none }
 }
 
+fn has_keyword(line: [u8]) -> Bool {
+  line.words().first() is some(word) and word.equals_no_case_ascii("NEED")
+}
+
 // The word NEED may be left out.
 pub fn parse(line: Str) -> List<Span>? {
   words = line.words().list()
   var spans = List<Span>()
-  for word in words[if is_request(line) { 1 } else { 0 }..] {
+  for word in words[if has_keyword(line) { 1 } else { 0 }..] {
     (call_sign, some(runs)) = word.cut(':') else return none
     team = try parse_name(call_sign)
     for numbers in runs.split(',') { spans.push(try parse_span(team, numbers)) }
@@ -94,6 +94,9 @@ pub fn parse(line: Str) -> List<Span>? {
 
   if spans.is_empty() { none } else { spans }
 }
+
+// The whole line is checked, so that a message that ran into a request isn't passed over silently.
+pub fn is_request(line: [u8]) -> Bool { has_keyword(line) and parse(line.utf8_lossy()) is not none }
 
 // Returns the messages that were asked for. Any station can answer, even with one that it holds.
 pub fn answer(inbox: Inbox, spans: [Span]) -> List<Message> {

@@ -31,6 +31,9 @@ test "a malformed request is refused" {
   expect parse(each("", "NEED", "A", "A:", "A:0", "A:3-2", "A:1,", "A:-2", ":1", "A:1-2-3")) is none
 }
 
+expect is_request("need A:1") and not is_request("A:1")
+expect not is_request("NEED A:1 B:1 MILL +GAS *1A2B")
+
 test "an answer has the messages that were asked for, decoded or held" {
   inbox = inbox_of(["A:1 X +GAS", "A:2 X -GAS", "A:4 X +GAS", "B:1 X +GAS", "C:1 X +GAS"])
   spans = parse("B:1-3 A:2-") else panic("a bad request")
