@@ -55,9 +55,7 @@ fn disagreements(board: Board) -> List<Text> {
 // Names the last message of each team's that this one still needs.
 fn waits_for(inbox: Inbox, message: Message) -> Text {
   var needed = copy message.seen
-  if message.id.number > 1 {
-    needed.push(Id { ..message.id, number: message.id.number - 1 })
-  }
+  if message.id.previous() is some(previous) { needed.push(previous) }
 
   "waits for {list_ids(needed.filter(id => not inbox.decoded.has(id)))}"
 }

@@ -1,9 +1,24 @@
 // Every message that a station has, each either decoded or held for the reports that it depends on.
 import ./message { Id, Message, Name, Number }
 
+pub spec fn is_among(id: Id, messages: [Message]) -> Bool {
+  any message in messages { message.id == id }
+}
+
+// All that the message's author had seen is among these.
+pub spec fn has_context(message: Message, messages: [Message]) -> Bool {
+  every id: Id {
+    if message.had_seen(id) { is_among(id, messages) }
+  }
+}
+
 // The decoded messages, each after all that its author had seen. So a team's are numbered from 1
 // with no gap, and a count for each team says which they are.
 pub type Decoded { pub readonly messages: List<Message> = [], counts: Map<Name, Number> = Map() }
+  claim every id: Id {
+    is_among(id, @messages) == (id.number <= (@counts.get(id.team) else 0))
+  }
+  claim every at, message in @messages { has_context(message, @messages[..at]) }
 
 pub fn Decoded.count(self, team: Name) -> Int { @counts.get(team) else 0 }
 
@@ -20,18 +35,48 @@ pub fn Decoded.counters(self, author: Name) -> List<Id> {
 }
 
 fn Decoded.can_add(self, message: Message) -> Bool {
-  message.id.number - 1 <= @count(message.id.team) and message.seen.all(counter => @has(counter))
+  claim result == has_context(message, @messages)
+
+  if message.id.previous() is some(previous) and not @has(previous) { return false }
+  message.seen.all(counter => @has(counter))
 }
 
 fn Decoded.add(edit self, take message: Message) {
+  proved require has_context(message, @messages)
+  claim @messages == old @messages + [old message]
+
   @counts[message.id.team] = max(@count(message.id.team), message.id.number)
   @messages.push(message)
 }
 
 // Goes through the messages once, adds each that it can, and returns the others.
 fn Decoded.add_ready(edit self, take waiting: List<Message>) -> List<Message> {
+  claim every message: Message {
+    @messages.count_of(message) + result.count_of(message)
+      == (old @messages).count_of(message) + (old waiting).count_of(message)
+  }
+
+  claim every message: Message {
+    (@messages.has(message) or result.has(message))
+      == ((old @messages).has(message) or (old waiting).has(message))
+  }
+
+  claim if result.size == (old waiting).size {
+    every message in result { not has_context(message, @messages) }
+  }
+
   var held = List<Message>()
-  for message in take waiting {
+  for at, message in take waiting {
+    invariant every other: Message {
+      @messages.count_of(other) + held.count_of(other)
+        == (old @messages).count_of(other) + (old waiting)[..at].count_of(other)
+    }
+
+    invariant held.size <= at
+    invariant if held.size == at {
+      every other in held { not has_context(other, @messages) }
+    }
+
     if @can_add(message) { @add(message) } else { held.push(message) }
   }
 
@@ -44,15 +89,43 @@ fn depth(message: Message) -> i128 {
 }
 
 pub type Inbox { pub readonly decoded: Decoded, pub readonly held: List<Message> }
+  // Nothing is held longer than it has to be.
+  claim every message in @held { not has_context(message, @decoded.messages) }
+  claim every message: Message {
+    @decoded.messages.count_of(message) + @held.count_of(message) <= 1
+  }
+
+pub spec fn Inbox.has(self, message: Message) -> Bool {
+  @decoded.messages.has(message) or @held.has(message)
+}
 
 pub fn Inbox.new() -> Inbox { Inbox { decoded: Decoded {}, held: [] } }
 
 pub fn Inbox.messages(self) -> List<Message> { @decoded.messages + @held }
 
+pub spec fn Inbox.is_clash(self, id: Id) -> Bool {
+  any one: Message, other: Message {
+    @has(one) and @has(other) and one != other and one.id == id and other.id == id
+  }
+}
+
 // Returns each id that different messages share, as they do if two logs use one call sign.
 pub fn Inbox.clashes(self) -> Set<Id> {
+  claim every id: Id { result.has(id) == @is_clash(id) }
+
   var ids = Set<Id>(), clashes = Set<Id>()
-  for message in @messages() {
+  messages = @messages()
+  prove every message: Message { messages.count_of(message) <= 1 }
+  prove every i in 0..messages.size {
+    every j in 0..i { messages[i] != messages[j] }
+  }
+
+  for at, message in messages {
+    invariant every id: Id { ids.has(id) == is_among(id, messages[..at]) }
+    invariant every id: Id {
+      clashes.has(id) == any i in 0..at { messages[i].id == id and is_among(id, messages[..i]) }
+    }
+
     if ids.has(message.id) { clashes.add(message.id) }
     ids.add(message.id)
   }
@@ -60,19 +133,59 @@ pub fn Inbox.clashes(self) -> Set<Id> {
   clashes
 }
 
-pub fn Inbox.shared_call_signs(self) -> Set<Name> { Set.of(@clashes().map(id => id.team)) }
+pub spec fn Inbox.is_shared(self, call_sign: Name) -> Bool {
+  any id: Id { id.team == call_sign and @is_clash(id) }
+}
+
+pub fn Inbox.shared_call_signs(self) -> Set<Name> {
+  claim every call_sign: Name { result.has(call_sign) == @is_shared(call_sign) }
+
+  Set.of(@clashes().keys().map(id => id.team))
+}
+
+fn without_repeats(arrivals: [Message], known: [Message]) -> List<Message> {
+  claim every message: Message {
+    result.has(message) == (arrivals.has(message) and not known.has(message))
+  }
+
+  claim every message: Message { result.count_of(message) <= 1 }
+
+  Set.of(arrivals).difference(Set.of(known)).keys()
+}
 
 // `fresh` has the arrivals that weren't repeats. `decoded_before` is how many were already decoded.
 pub data Receipt { fresh: List<Message>, decoded_before: Size }
 
 // Adds the messages and decodes all that it can.
 pub fn Inbox.receive(edit self, arrivals: [Message]) -> Receipt {
+  // No message is lost or made up.
+  claim every message: Message {
+    @has(message) == ((old self).has(message) or arrivals.has(message))
+  }
+
   decoded_before = @decoded.messages.size
-  fresh = Set.of(arrivals).difference(Set.of(@messages())).keys()
+  fresh = without_repeats(arrivals, @messages())
 
   // The order is only for speed. By depth, one pass is enough unless counters were made by hand.
   var waiting = (@held + fresh).sorted_by(message => depth(message))
+  prove every message: Message {
+    waiting.has(message) == (@held.has(message) or fresh.has(message))
+  }
+
+  prove every message: Message {
+    waiting.count_of(message) == @held.count_of(message) + fresh.count_of(message)
+  }
+
   loop {
+    invariant every message: Message {
+      @decoded.messages.count_of(message) + waiting.count_of(message) <= 1
+    }
+
+    invariant every message: Message {
+      (@decoded.messages.has(message) or waiting.has(message))
+        == ((old self).has(message) or arrivals.has(message))
+    }
+
     size_before = waiting.size
     waiting = @decoded.add_ready(waiting)
     if waiting.size == size_before { break }
@@ -80,4 +193,32 @@ pub fn Inbox.receive(edit self, arrivals: [Message]) -> Receipt {
 
   @held = waiting
   Receipt { fresh, decoded_before }
+}
+
+// Which messages are decoded and which are held depends only on which have arrived.
+pub proof fn arrival_order_is_ignored(a: Inbox, b: Inbox) {
+  require every message: Message { a.has(message) == b.has(message) }
+  claim every message: Message {
+    a.decoded.messages.has(message) == b.decoded.messages.has(message)
+  }
+
+  claim every message: Message { a.held.has(message) == b.held.has(message) }
+
+  decodes_as_much(a, b, a.decoded.messages.size)
+  decodes_as_much(b, a, b.decoded.messages.size)
+}
+
+proof fn decodes_as_much(a: Inbox, b: Inbox, count: Int) {
+  require 0 <= count <= a.decoded.messages.size
+  require every message: Message { a.has(message) == b.has(message) }
+  claim every message in a.decoded.messages[..count] { b.decoded.messages.has(message) }
+  decreases count
+
+  if count > 0 {
+    decodes_as_much(a, b, count - 1)
+    last = a.decoded.messages[count - 1]
+    prove has_context(last, a.decoded.messages[..count - 1])
+    prove has_context(last, b.decoded.messages)
+    prove b.has(last)
+  }
 }

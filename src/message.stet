@@ -22,6 +22,8 @@ pub Id is Shown {
   fn text(self) -> Text { "{@team}:{@number}" }
 }
 
+pub fn Id.previous(self) -> Id? { Id { team: @team, number: try Number.of(@number - 1) } }
+
 pub type Access = open | limited | blocked
 pub type Search = pending | underway | suspended | complete
 pub type Presence = present | cleared
