@@ -1,5 +1,5 @@
 // Which reports stand, and which have been replaced.
-import ./inbox { Inbox }
+import ./inbox { Inbox, has_context, same_messages_decode_alike }
 import ./message { Change, Field, Id, Message, Name }
 
 // One field of one site. Only reports on the same topic can replace or contradict each other.
@@ -10,20 +10,130 @@ pub data Report { source: Id, site: Name, change: Change }
 
 pub fn Report.topic(self) -> Topic { Topic { site: @site, field: @change.field() } }
 
+pub spec fn says(message: Message, report: Report) -> Bool {
+  message.id == report.source and message.site == report.site and message.changes.has(report.change)
+}
+
+// The later message sets the same field of the same site, and its author had seen the report.
+pub spec fn follows_up(later: Message, report: Report) -> Bool {
+  later.had_seen(report.source)
+    and later.site == report.site
+    and any change in later.changes { change.field() == report.change.field() }
+}
+
 pub fn reports_in(message: Message) -> List<Report> {
+  claim every report: Report { result.has(report) == says(message, report) }
+
   message.changes.map(change => Report { source: message.id, site: message.site, change })
 }
 
-pub type Board { pub readonly standing: Map<Topic, List<Report>>, shared_call_signs: Set<Name> }
+pub type Board {
+  pub readonly standing: Map<Topic, List<Report>>,
+  pub readonly shared_call_signs: Set<Name>,
+}
+  claim every topic, reports in @standing {
+    every report in reports { report.topic() == topic }
+  }
+
+pub spec fn Board.shows(self, report: Report) -> Bool {
+  @standing.get(report.topic()) is some(reports) and reports.has(report)
+}
 
 // Each message has to come after those that its author had seen.
 pub fn Board.new(decoded: [Message], shared_call_signs: Set<Name>) -> Board {
+  claim every report: Report {
+    result.shows(report) == survives(report, decoded, shared_call_signs.has(report.source.team))
+  }
+
   var board = Board { standing: Map(), shared_call_signs }
-  for message in decoded { board.apply(message) }
+  for at, message in decoded {
+    invariant identical(board.shared_call_signs, shared_call_signs)
+    invariant every report: Report {
+      board.shows(report)
+        == survives(report, decoded[..at], shared_call_signs.has(report.source.team))
+    }
+
+    board.apply(message)
+  }
+
   board
 }
 
-pub fn Board.of(inbox: Inbox) -> Board { Board(inbox.decoded.messages, inbox.shared_call_signs()) }
+pub spec fn survives(report: Report, messages: [Message], is_shared: Bool) -> Bool {
+  last = messages.last() else return false
+  says(last, report)
+    or (survives(report, messages[..messages.size - 1], is_shared)
+      and (is_shared or not follows_up(last, report)))
+}
+
+// A decoded report stands until a decoded message follows it up, and forever if its call sign is
+// shared.
+pub spec fn stands(report: Report, inbox: Inbox) -> Bool {
+  (any message in inbox.decoded.messages { says(message, report) })
+    and (inbox.is_shared(report.source.team)
+      or every later in inbox.decoded.messages { not follows_up(later, report) })
+}
+
+pub fn Board.of(inbox: Inbox) -> Board {
+  claim every report: Report { result.shows(report) == stands(report, inbox) }
+
+  prove every report: Report {
+    survives(report, inbox.decoded.messages, inbox.is_shared(report.source.team))
+      == stands(report, inbox)
+  } by {
+    replay_matches_rule(report, inbox, inbox.decoded.messages.size)
+  }
+
+  Board(inbox.decoded.messages, inbox.shared_call_signs())
+}
+
+// A report's message can't come after one that follows it up, unless two messages share its id.
+proof fn replay_matches_rule(report: Report, inbox: Inbox, count: Int) {
+  require 0 <= count <= inbox.decoded.messages.size
+
+  spec done = inbox.decoded.messages[..count]
+  spec is_shared = inbox.is_shared(report.source.team)
+  claim survives(report, done, is_shared)
+    == ((any message in done { says(message, report) })
+      and (is_shared or every later in done { not follows_up(later, report) }))
+
+  decreases count
+
+  if count > 0 {
+    replay_matches_rule(report, inbox, count - 1)
+    if not is_shared and says(done[count - 1], report) {
+      prove every at in 0..count { not done[at].had_seen(report.source) } by {
+        seen_comes_first(inbox, count - 1, at)
+      }
+    }
+  }
+}
+
+proof fn seen_comes_first(inbox: Inbox, seen: Int, later: Int) {
+  spec messages = inbox.decoded.messages
+
+  require 0 <= later <= seen < messages.size
+  require not inbox.is_shared(messages[seen].id.team)
+
+  claim not messages[later].had_seen(messages[seen].id)
+
+  prove has_context(messages[later], messages[..later])
+  prove not inbox.is_clash(messages[seen].id)
+  prove every at in 0..later { messages[at].id != messages[seen].id } by {
+    prove inbox.has(messages[at]) and inbox.has(messages[seen])
+    if messages[at] == messages[seen] { count_of_repeated(messages, at, seen) }
+  }
+}
+
+// The same messages leave the same reports standing, however they arrived.
+pub proof fn arrival_order_is_ignored(a: Inbox, b: Inbox, report: Report) {
+  require every message: Message { a.has(message) == b.has(message) }
+  claim stands(report, a) == stands(report, b)
+
+  same_messages_decode_alike(a, b)
+  prove every id: Id { a.is_clash(id) == b.is_clash(id) }
+  prove a.is_shared(report.source.team) == b.is_shared(report.source.team)
+}
 
 pub fn Board.reports_on(self, topic: Topic) -> List<Report> { @standing.get(topic) else [] }
 
@@ -37,22 +147,87 @@ pub fn Board.would_replace(self, message: Message, earlier: Report) -> Bool {
   surely_saw(message, earlier.source, @shared_call_signs)
 }
 
+fn Board.remove_seen(edit self, topic: Topic, message: Message) {
+  claim every report: Report {
+    @shows(report)
+      == ((old self).shows(report)
+        and not (report.topic() == topic
+          and message.had_seen(report.source)
+          and not @shared_call_signs.has(report.source.team)))
+  }
+
+  edit reports = @standing.get(topic) else return
+  reports.retain(earlier => not surely_saw(message, earlier.source, @shared_call_signs))
+}
+
+fn Board.add(edit self, report: Report) {
+  claim every other: Report {
+    @shows(other) == ((old self).shows(other) or other == report)
+  }
+
+  @standing.get_or_insert(report.topic(), []).push(report)
+}
+
 pub fn Board.apply(edit self, message: Message) {
-  for report in reports_in(message) {
-    edit reports = @standing.get_or_insert(report.topic(), [])
-    reports.retain(earlier => not surely_saw(message, earlier.source, @shared_call_signs))
-    reports.push(report)
+  claim identical(@shared_call_signs, old @shared_call_signs)
+  claim every report: Report {
+    @shows(report)
+      == (says(message, report)
+        or ((old self).shows(report)
+          and (@shared_call_signs.has(report.source.team) or not follows_up(message, report))))
+  }
+
+  for at, change in message.changes {
+    invariant every report: Report {
+      @shows(report)
+        == ((old self).shows(report)
+          and not (report.site == message.site
+            and message.had_seen(report.source)
+            and not @shared_call_signs.has(report.source.team)
+            and any done in message.changes[..at] { done.field() == report.change.field() }))
+    }
+
+    @remove_seen(Topic { site: message.site, field: change.field() }, message)
+  }
+
+  spec kept = self
+  reports = reports_in(message)
+  for at, report in reports {
+    invariant every other: Report {
+      @shows(other) == (kept.shows(other) or reports[..at].has(other))
+    }
+
+    @add(report)
   }
 }
 
 // Teams that found the same thing without hearing each other aren't in dispute.
 pub fn is_disputed(reports: [Report]) -> Bool {
+  claim result == any one in reports {
+    any other in reports { one.change != other.change }
+  }
+
   reports.any(report => report.change != reports[0].change)
 }
 
 // A hazard can't wait for its message to be decoded. All else can, including an all-clear.
 pub fn held_hazards(held: [Message]) -> List<Report> {
+  claim every report: Report {
+    result.has(report)
+      == (report.change is :hazard(_, :present) and any message in held { says(message, report) })
+  }
+
   held
     .flat_map(message => reports_in(message))
     .filter(report => report.change is :hazard(_, :present))
+}
+
+// A hazard that has arrived is on show, unless someone who had seen it has reported on it since.
+pub proof fn no_hazard_is_hidden(inbox: Inbox, message: Message, name: Name) {
+  require inbox.has(message), message.changes.has(:hazard(name, :present))
+
+  spec hazard = Report { source: message.id, site: message.site, change: :hazard(name, :present) }
+  claim Board.of(inbox).shows(hazard)
+    or held_hazards(inbox.held).has(hazard)
+    or any later in inbox.decoded.messages { follows_up(later, hazard) }
 }

@@ -196,7 +196,7 @@ pub fn Inbox.receive(edit self, arrivals: [Message]) -> Receipt {
 }
 
 // Which messages are decoded and which are held depends only on which have arrived.
-pub proof fn arrival_order_is_ignored(a: Inbox, b: Inbox) {
+pub proof fn same_messages_decode_alike(a: Inbox, b: Inbox) {
   require every message: Message { a.has(message) == b.has(message) }
   claim every message: Message {
     a.decoded.messages.has(message) == b.decoded.messages.has(message)
