@@ -26,9 +26,27 @@ pub fn Decoded.has(self, id: Id) -> Bool { id.number <= @count(id.team) }
 
 // Returns the counters for a new message by this author.
 pub fn Decoded.counters(self, author: Name) -> List<Id> {
+  claim every id: Id {
+    (any counter in result { counter.team == id.team and id.number <= counter.number })
+      == (id.team != author and is_among(id, @messages))
+  }
+
   var counters = List<Id>()
   for team, number in @counts {
+    invariant every counter: Id {
+      counters.has(counter)
+        == (counter.team != author
+          and not _rest.has(counter.team)
+          and @counts.get(counter.team) == counter.number)
+    }
+
     if team != author { counters.push(Id { team, number }) }
+  }
+
+  prove every id: Id {
+    if id.team != author and @counts.get(id.team) is some(number) {
+      counters.has(Id { team: id.team, number })
+    }
   }
 
   counters

@@ -68,6 +68,8 @@ fn Findings.changes(self) -> List<Change> {
 
 // The message is saved before it's printed, so its number can't go on the air twice.
 fn write(log: Path, site: Name, findings: [Change]) {
+  claim before io.write_stdout(_) { io.update returned _ }
+
   (_, receipt) = log_file.add(log, station => {
     if station.compose(site, findings) is some(message) { [message] } else { [] }
   })

@@ -74,6 +74,10 @@ pub fn repeated_field(changes: [Change]) -> Field? {
 pub data Message { id: Id, site: Name, changes: List<Change>, seen: List<Id> }
 
 pub fn Message.new(id: Id, site: Name, changes: [Change], seen: [Id]) -> Message {
+  claim result.id == id and result.site == site
+  claim every change: Change { result.changes.has(change) == changes.has(change) }
+  claim every counter: Id { result.seen.has(counter) == seen.has(counter) }
+
   Message {
     id,
     site,

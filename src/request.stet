@@ -1,6 +1,6 @@
 // The request for missing messages, such as `NEED ALPHA:2-4,7 BRAVO:1`. It has no check, so that
 // it can be typed by hand. At worst, a garbled one fetches the wrong messages.
-import ./inbox { Inbox }
+import ./inbox { Inbox, is_among }
 import ./message { Id, Message, Name, Number, parse_name }
 import ./wire { parse_number }
 
@@ -9,25 +9,72 @@ pub data Span { team: Name, first: Number, last: Number } where first <= last
 
 pub fn Span.has(self, id: Id) -> Bool { id.team == @team and @first <= id.number <= @last }
 
+pub spec fn asks_for(spans: [Span], id: Id) -> Bool {
+  any span in spans { span.has(id) }
+}
+
 // Returns the highest number of each team's that any of these messages had seen.
 fn highest_seen(messages: [Message]) -> Map<Name, Int> {
+  claim every id: Id {
+    reaches(result, id) == any message in messages { message.had_seen(id) }
+  }
+
   var highest = Map<Name, Int>()
-  for message in messages {
-    raise(edit highest, message.id.team, message.id.number - 1)
-    for counter in message.seen { raise(edit highest, counter.team, counter.number) }
+  for at, message in messages {
+    invariant every id: Id {
+      reaches(highest, id) == any done in messages[..at] { done.had_seen(id) }
+    }
+
+    raise_to_seen(edit highest, message)
   }
 
   highest
 }
 
-fn raise(edit highest: Map<Name, Int>, team: Name, number: Int) {
-  highest[team] = max(highest.get(team) else 0, number)
+spec fn reaches(highest: Map<Name, Int>, id: Id) -> Bool {
+  highest.get(id.team) is some(number) and id.number <= number
 }
 
-// Returns the numbers above `after` and up to `last` that aren't in `present`, which is sorted.
+fn raise_to_seen(edit highest: Map<Name, Int>, message: Message) {
+  claim every id: Id {
+    reaches(highest, id) == (reaches(old highest, id) or message.had_seen(id))
+  }
+
+  for at, counter in message.seen {
+    invariant every id: Id {
+      reaches(highest, id)
+        == (reaches(old highest, id)
+          or any done in message.seen[..at] { done.team == id.team and id.number <= done.number })
+    }
+
+    raise(edit highest, counter)
+  }
+
+  if message.id.previous() is some(previous) { raise(edit highest, previous) }
+}
+
+fn raise(edit highest: Map<Name, Int>, counter: Id) {
+  highest[counter.team] = max(highest.get(counter.team) else 0, counter.number)
+}
+
+// Returns the numbers above `after` and up to `last` that aren't in `present`.
 fn gaps(team: Name, after: Int, last: Int, present: [Number]) -> List<Span> {
+  require after >= 0
+  claim every id: Id {
+    asks_for(result, id)
+      == (id.team == team and after < id.number <= last and not present.has(id.number))
+  }
+
   var spans = List<Span>(), done = after
-  for number in present {
+  rising = present.sorted()
+  for at, number in rising {
+    invariant done == after or (after < done <= last and rising[..at].has(done))
+    invariant every earlier in rising[..at] { earlier <= done or earlier > last }
+    invariant every id: Id {
+      asks_for(spans, id)
+        == (id.team == team and after < id.number <= done and not rising.has(id.number))
+    }
+
     if done < number <= last {
       if done < number - 1 { spans.push(Span { team, first: done + 1, last: number - 1 }) }
       done = number
@@ -38,12 +85,35 @@ fn gaps(team: Name, after: Int, last: Int, present: [Number]) -> List<Span> {
   spans
 }
 
+fn numbers_from(team: Name, messages: [Message]) -> List<Number> {
+  claim every id: Id {
+    if id.team == team { result.has(id.number) == is_among(id, messages) }
+  }
+
+  messages.filter(message => message.id.team == team).map(message => message.id.number)
+}
+
 // Returns the messages that held ones depend on, and that haven't arrived.
 pub fn missing(inbox: Inbox) -> List<Span> {
+  claim every id: Id {
+    asks_for(result, id)
+      == ((any message in inbox.held { message.had_seen(id) })
+        and not is_among(id, inbox.decoded.messages)
+        and not is_among(id, inbox.held))
+  }
+
   var spans = List<Span>()
-  for team, last in highest_seen(inbox.held) {
-    held = inbox.held.filter(message => message.id.team == team).map(message => message.id.number)
-    spans.append(gaps(team, inbox.decoded.count(team), last, held.sorted()))
+  highest = highest_seen(inbox.held)
+  for team, last in highest {
+    invariant every id: Id {
+      asks_for(spans, id)
+        == (not _rest.has(id.team)
+          and reaches(highest, id)
+          and not is_among(id, inbox.decoded.messages)
+          and not is_among(id, inbox.held))
+    }
+
+    spans.append(gaps(team, inbox.decoded.count(team), last, numbers_from(team, inbox.held)))
   }
 
   spans.sorted_by(span => (span.team[..], span.first))
