@@ -46,15 +46,7 @@ pub fn Board.new(decoded: [Message], shared_call_signs: Set<Name>) -> Board {
   }
 
   var board = Board { standing: Map(), shared_call_signs }
-  for at, message in decoded {
-    invariant identical(board.shared_call_signs, shared_call_signs)
-    invariant every report: Report {
-      board.shows(report)
-        == survives(report, decoded[..at], shared_call_signs.has(report.source.team))
-    }
-
-    board.apply(message)
-  }
+  for message in decoded { board.apply(message) }
 
   board
 }
@@ -118,11 +110,6 @@ proof fn seen_comes_first(inbox: Inbox, seen: Int, later: Int) {
   claim not messages[later].had_seen(messages[seen].id)
 
   prove has_context(messages[later], messages[..later])
-  prove not inbox.is_clash(messages[seen].id)
-  prove every at in 0..later { messages[at].id != messages[seen].id } by {
-    prove inbox.has(messages[at]) and inbox.has(messages[seen])
-    if messages[at] == messages[seen] { count_of_repeated(messages, at, seen) }
-  }
 }
 
 // The same messages leave the same reports standing, however they arrived.

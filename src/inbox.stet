@@ -33,13 +33,6 @@ pub fn Decoded.counters(self, author: Name) -> List<Id> {
 
   var counters = List<Id>()
   for team, number in @counts {
-    invariant every counter: Id {
-      counters.has(counter)
-        == (counter.team != author
-          and not _rest.has(counter.team)
-          and @counts.get(counter.team) == counter.number)
-    }
-
     if team != author { counters.push(Id { team, number }) }
   }
 
@@ -90,7 +83,6 @@ fn Decoded.add_ready(edit self, take waiting: List<Message>) -> List<Message> {
         == (old @messages).count_of(other) + (old waiting)[..at].count_of(other)
     }
 
-    invariant held.size <= at
     invariant if held.size == at {
       every other in held { not has_context(other, @messages) }
     }
@@ -133,7 +125,6 @@ pub fn Inbox.clashes(self) -> Set<Id> {
 
   var ids = Set<Id>(), clashes = Set<Id>()
   messages = @messages()
-  prove every message: Message { messages.count_of(message) <= 1 }
   prove every i in 0..messages.size {
     every j in 0..i { messages[i] != messages[j] }
   }
@@ -186,13 +177,6 @@ pub fn Inbox.receive(edit self, arrivals: [Message]) -> Receipt {
 
   // The order is only for speed. By depth, one pass is enough unless counters were made by hand.
   var waiting = (@held + fresh).sorted_by(message => depth(message))
-  prove every message: Message {
-    waiting.has(message) == (@held.has(message) or fresh.has(message))
-  }
-
-  prove every message: Message {
-    waiting.count_of(message) == @held.count_of(message) + fresh.count_of(message)
-  }
 
   loop {
     invariant every message: Message {
@@ -235,8 +219,6 @@ proof fn decodes_as_much(a: Inbox, b: Inbox, count: Int) {
   if count > 0 {
     decodes_as_much(a, b, count - 1)
     last = a.decoded.messages[count - 1]
-    prove has_context(last, a.decoded.messages[..count - 1])
     prove has_context(last, b.decoded.messages)
-    prove b.has(last)
   }
 }

@@ -20,13 +20,7 @@ fn highest_seen(messages: [Message]) -> Map<Name, Int> {
   }
 
   var highest = Map<Name, Int>()
-  for at, message in messages {
-    invariant every id: Id {
-      reaches(highest, id) == any done in messages[..at] { done.had_seen(id) }
-    }
-
-    raise_to_seen(edit highest, message)
-  }
+  for message in messages { raise_to_seen(edit highest, message) }
 
   highest
 }

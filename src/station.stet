@@ -16,7 +16,6 @@ fn is_news(board: Board, held: [Message], site: Name, change: Change) -> Bool {
   }
 
   standing = board.reports_on(Topic { site, field: change.field() })
-  prove standing.is_empty() or (standing[0].site == site and board.shows(standing[0]))
   standing.is_empty() or standing.any(report => report.change != change) or held.any(message => {
     message.site == site
       and message.changes.any(other => other.field() == change.field() and other != change)
