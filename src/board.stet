@@ -2,6 +2,8 @@
 import ./inbox { Inbox, has_context, same_messages_decode_alike }
 import ./message { Change, Field, Id, Message, Name }
 
+part board_lemmas
+
 // One field of one site. Only reports on the same topic can replace or contradict each other.
 pub data Topic { site: Name, field: Field }
 
@@ -51,6 +53,7 @@ pub fn Board.new(decoded: [Message], shared_call_signs: Set<Name>) -> Board {
   board
 }
 
+// Whether the report is left after the messages are applied in this order.
 pub spec fn survives(report: Report, messages: [Message], is_shared: Bool) -> Bool {
   last = messages.last() else return false
   says(last, report)
@@ -77,49 +80,6 @@ pub fn Board.of(inbox: Inbox) -> Board {
   }
 
   Board(inbox.decoded.messages, inbox.shared_call_signs())
-}
-
-// A report's message can't come after one that follows it up, unless two messages share its id.
-proof fn replay_matches_rule(report: Report, inbox: Inbox, count: Int) {
-  require 0 <= count <= inbox.decoded.messages.size
-
-  spec done = inbox.decoded.messages[..count]
-  spec is_shared = inbox.is_shared(report.source.team)
-  claim survives(report, done, is_shared)
-    == ((any message in done { says(message, report) })
-      and (is_shared or every later in done { not follows_up(later, report) }))
-
-  decreases count
-
-  if count > 0 {
-    replay_matches_rule(report, inbox, count - 1)
-    if not is_shared and says(done[count - 1], report) {
-      prove every at in 0..count { not done[at].had_seen(report.source) } by {
-        seen_comes_first(inbox, count - 1, at)
-      }
-    }
-  }
-}
-
-proof fn seen_comes_first(inbox: Inbox, seen: Int, later: Int) {
-  spec messages = inbox.decoded.messages
-
-  require 0 <= later <= seen < messages.size
-  require not inbox.is_shared(messages[seen].id.team)
-
-  claim not messages[later].had_seen(messages[seen].id)
-
-  prove has_context(messages[later], messages[..later])
-}
-
-// The same messages leave the same reports standing, however they arrived.
-pub proof fn arrival_order_is_ignored(a: Inbox, b: Inbox, report: Report) {
-  require every message: Message { a.has(message) == b.has(message) }
-  claim stands(report, a) == stands(report, b)
-
-  same_messages_decode_alike(a, b)
-  prove every id: Id { a.is_clash(id) == b.is_clash(id) }
-  prove a.is_shared(report.source.team) == b.is_shared(report.source.team)
 }
 
 pub fn Board.reports_on(self, topic: Topic) -> List<Report> { @standing.get(topic) else [] }
@@ -207,6 +167,16 @@ pub fn held_hazards(held: [Message]) -> List<Report> {
   held
     .flat_map(message => reports_in(message))
     .filter(report => report.change is :hazard(_, :present))
+}
+
+// The same messages leave the same reports standing, however they arrived.
+pub proof fn arrival_order_is_ignored(a: Inbox, b: Inbox, report: Report) {
+  require every message: Message { a.has(message) == b.has(message) }
+  claim stands(report, a) == stands(report, b)
+
+  same_messages_decode_alike(a, b)
+  prove every id: Id { a.is_clash(id) == b.is_clash(id) }
+  prove a.is_shared(report.source.team) == b.is_shared(report.source.team)
 }
 
 // A hazard that has arrived is on show, unless someone who had seen it has reported on it since.
