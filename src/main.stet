@@ -48,7 +48,7 @@ fn complain(exit_code: u8, message: Str) -> u8 {
 
 fn name_of(text: Str) -> Name {
   parse_name(text) else fail Failure.usage(
-    "\"{text}\" isn't a name: use letters A to Z, digits and inner hyphens, as in mill-2"
+    "\"{text}\" isn't a name: use letters A to Z, digits and hyphens, as in mill-2"
   )
 }
 
@@ -171,7 +171,7 @@ table explain(refusal: Refusal) -> Str {
 }
 
 fn main() -> u8 {
-  command = cli.read<Command>("sitrep") catch e { return cli.report(e) }
+  command = cli.read<Command>("sitrep", reject_repeats: true) catch e { return cli.report(e) }
   run(command) catch e {
     match e {
       Refusal(refusal) => complain(1, "not written: {explain(refusal)}")

@@ -53,6 +53,7 @@ test "a mistake on the command line writes nothing" with scenarios {
       == refused(2, "hazard GAS is given twice")
     expect run_command("write a 'old mill' --access open").stderr.contains("isn't a name")
     expect run_command("write a mill --access ajar").exit_code == 2
+    expect run_command("write a mill --access blocked --access open").exit_code == 2
     expect read_file("a") == "# sitrep log of A\n"
   })
 }
