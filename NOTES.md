@@ -21,3 +21,21 @@ SPEC.md is a short brief. Each of these has a working answer, which the owner ma
 5. My request names every missing message that a held one depends on, and nothing else.
 6. My message says exactly which reports I had decoded, and never reuses one of my numbers.
 7. A garbled message never reaches my board.
+
+## Other rules
+- Call signs, sites and hazards use A to Z, digits and hyphens, and can't begin with a hyphen. Case
+  doesn't matter.
+- Each hazard is its own field, so reporting a fire never replaces a gas leak.
+- A held message shows only its present hazards. Its all-clears and other fields wait.
+- Teams that give the same value without hearing each other aren't in dispute. Each of their reports
+  stands until someone who had seen it replaces it.
+- `write` leaves out a field if its value is the only one that stands and no held message differs.
+  If that leaves nothing, it says so on standard error, uses no number and exits with 0.
+- `write` is refused if the log knows that its call sign is shared, or that it lacks some of its own
+  messages. A team that loses its log should take a new call sign.
+- A lost message is requested only once a later one shows that it exists.
+- `receive` passes over blank lines, lines that begin with `#`, and requests. It shows any other
+  line that isn't a message on standard error, and keeps the rest.
+- On a live feed, `receive` gathers lines for a tenth of a second before it shows them.
+- A log with a damaged line is refused. To recover, start a log with a new call sign, and receive
+  the old one into it.
