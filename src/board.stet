@@ -1,6 +1,6 @@
 // Which reports stand, and which have been replaced.
 import ./inbox { Inbox, has_context, same_messages_decode_alike }
-import ./message { Change, Field, Id, Message, Name }
+import ./message { Change, Field, Id, Message, Name, same_field }
 
 part board_lemmas
 
@@ -20,7 +20,7 @@ pub spec fn says(message: Message, report: Report) -> Bool {
 pub spec fn follows_up(later: Message, report: Report) -> Bool {
   later.had_seen(report.source)
     and later.site == report.site
-    and any change in later.changes { change.field() == report.change.field() }
+    and any change in later.changes { same_field(change, report.change) }
 }
 
 pub fn reports_in(message: Message) -> List<Report> {

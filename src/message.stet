@@ -50,6 +50,15 @@ pub fn Change.field(self) -> Field {
   }
 }
 
+// What "the same field" means in claims. It doesn't use `field`, so that it can check that.
+pub spec fn same_field(one: Change, other: Change) -> Bool {
+  match one {
+    :access(_) => other is :access(_)
+    :hazard(name, _) => other is :hazard(other_name, _) and other_name == name
+    :search(_) => other is :search(_)
+  }
+}
+
 pub fn Change.value(self) -> Text {
   match self {
     :access(access) => access.name
@@ -58,10 +67,22 @@ pub fn Change.value(self) -> Text {
   }
 }
 
+pub spec fn sets_each_field_once(changes: [Change]) -> Bool {
+  every at, change in changes {
+    every earlier in changes[..at] { not same_field(earlier, change) }
+  }
+}
+
 // Returns a field that more than one of the changes sets.
 pub fn repeated_field(changes: [Change]) -> Field? {
+  claim (result is none) == sets_each_field_once(changes)
+
   var fields = Set<Field>()
-  for change in changes {
+  for at, change in changes {
+    invariant every field: Field {
+      fields.has(field) == any earlier in changes[..at] { earlier.field() == field }
+    }
+
     if fields.has(change.field()) { return change.field() }
     fields.add(change.field())
   }
@@ -86,8 +107,16 @@ pub fn Message.new(id: Id, site: Name, changes: [Change], seen: [Id]) -> Message
   }
 }
 
-// An author has seen its own earlier messages, and those that its counters cover.
+// What "had seen" means: an author has seen its own earlier messages, and each team's
+// from 1 up to its counter for that team.
+spec fn was_seen_by(id: Id, message: Message) -> Bool {
+  (id.team == message.id.team and 1 <= id.number <= message.id.number - 1)
+    or any counter in message.seen { id.team == counter.team and 1 <= id.number <= counter.number }
+}
+
 pub fn Message.had_seen(self, other: Id) -> Bool {
+  claim result == was_seen_by(other, self)
+
   (other.team == @id.team and other.number < @id.number)
     or @seen.any(counter => counter.team == other.team and other.number <= counter.number)
 }
