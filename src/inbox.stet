@@ -72,6 +72,7 @@ fn Decoded.add_ready(edit self, take waiting: List<Message>) -> List<Message> {
       == ((old @messages).has(message) or (old waiting).has(message))
   }
 
+  claim (old @messages).is_prefix_of(@messages)
   claim if result.size == (old waiting).size {
     every message in result { not has_context(message, @messages) }
   }
@@ -172,6 +173,17 @@ pub fn Inbox.receive(edit self, arrivals: [Message]) -> Receipt {
     @has(message) == ((old self).has(message) or arrivals.has(message))
   }
 
+  // The receipt has each message that the inbox gained, once. Those are what the log saves.
+  claim every message: Message {
+    result.fresh.has(message) == (arrivals.has(message) and not (old self).has(message))
+  }
+
+  claim every message: Message { result.fresh.count_of(message) <= 1 }
+
+  // What was decoded keeps its place, and the receipt says where the newly decoded messages begin.
+  claim (old @decoded.messages).is_prefix_of(@decoded.messages)
+  claim result.decoded_before == old @decoded.messages.size
+
   decoded_before = @decoded.messages.size
   fresh = without_repeats(arrivals, @messages())
 
@@ -179,6 +191,7 @@ pub fn Inbox.receive(edit self, arrivals: [Message]) -> Receipt {
   var waiting = (@held + fresh).sorted_by(message => depth(message))
 
   loop {
+    invariant (old @decoded.messages).is_prefix_of(@decoded.messages)
     invariant every message: Message {
       @decoded.messages.count_of(message) + waiting.count_of(message) <= 1
     }

@@ -41,3 +41,10 @@ test "different messages with one id are both kept, and noticed even while one i
   expect ids(inbox.messages()) == "A:1 B:1 A:1"
   expect inbox.shared_call_signs().keys() == ["A"]
 }
+
+test "a receipt tells what has just arrived from what has just been decoded" {
+  var inbox = inbox_of(["A:1 X +GAS", "A:3 X -GAS"])
+  receipt = inbox.receive(["B:2 X +GAS", "A:2 X +FIRE"].map(sample))
+  expect ids(receipt.fresh) == "B:2 A:2"
+  expect ids(inbox.decoded.messages[receipt.decoded_before..]) == "A:2 A:3"
+}
