@@ -10,7 +10,9 @@ pub data Span { team: Name, first: Number, last: Number } where first <= last
 pub fn Span.has(self, id: Id) -> Bool { id.team == @team and @first <= id.number <= @last }
 
 pub spec fn asks_for(spans: [Span], id: Id) -> Bool {
-  any span in spans { span.has(id) }
+  any span in spans {
+    span.team == id.team and span.first <= id.number <= span.last
+  }
 }
 
 // Returns the highest number of each team's that any of these messages had seen.
@@ -164,6 +166,12 @@ pub fn is_request(line: [u8]) -> Bool { has_keyword(line) and parse(line.utf8_lo
 
 // Returns the messages that were asked for. Any station can answer, even with one that it holds.
 pub fn answer(inbox: Inbox, spans: [Span]) -> List<Message> {
+  claim every message: Message {
+    result.has(message) == (inbox.has(message) and asks_for(spans, message.id))
+  }
+
+  claim every message: Message { result.count_of(message) <= 1 }
+
   inbox.messages()
     .filter(message => spans.any(span => span.has(message.id)))
     .sorted_by(message => message.id)

@@ -39,3 +39,10 @@ test "an answer has the messages that were asked for, decoded or held" {
   spans = parse("B:1-3 A:2-") else panic("a bad request")
   expect answer(inbox, spans).map(message => "{message.id}") == ["A:2", "A:4", "B:1"]
 }
+
+test "an answer has a message once if runs overlap, and both messages that share a number" {
+  inbox = inbox_of(["A:1 X +GAS", "A:2 X -GAS", "A:2 Y +GAS", "A:3 X +GAS", "AB:2 X +GAS"])
+  spans = parse("A:1-2,2 A:1") else panic("a bad request")
+  expect answer(inbox, spans).map(message => "{message.id} {message.site}")
+    == ["A:1 X", "A:2 X", "A:2 Y"]
+}
