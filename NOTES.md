@@ -31,8 +31,8 @@ SPEC.md is a short brief. Each of these has a working answer, which the owner ma
   stands until someone who had seen it replaces it.
 - `write` leaves out a field if its value is the only one that stands and no held message differs.
   If that leaves nothing, it says so on standard error, uses no number and exits with 0.
-- `write` is refused if the log knows that its call sign is shared, or that it lacks some of its own
-  messages. A team that loses its log should take a new call sign.
+- `write` is refused if the log knows that its call sign is shared, or that one of its own messages
+  is missing or held. A team that loses its log should take a new call sign.
 - A lost message is requested only once a later one shows that it exists.
 - `receive` passes over blank lines, lines that begin with `#`, and requests. It shows any other
   line that isn't a message on standard error, and keeps the rest.

@@ -1,19 +1,55 @@
 // A team or a coordinator, and the messages that it writes.
 import ./board { Board, Report, Topic, stands }
 import ./inbox { Inbox, is_among }
-import ./message { Change, Id, Message, Name }
+import ./message { Change, Id, Message, Name, same_field }
 
 pub data Station { call_sign: Name, inbox: Inbox }
 
 // In both cases, a new message would claim to have seen some that this station never had.
 pub type Refusal = call_sign_shared | own_messages_missing
 
+// The value stands, and no report on that field that stands or is held gives another.
+pub spec fn is_unchanged(inbox: Inbox, site: Name, change: Change) -> Bool {
+  is_on_board = any report: Report {
+    stands(report, inbox) and report.site == site and report.change == change
+  }
+
+  has_rival = any report: Report {
+    stands(report, inbox) and report.site == site and contradicts(report.change, change)
+  }
+
+  is_on_board and not has_rival and not any_contradicts(inbox.held, site, change)
+}
+
+spec fn contradicts(one: Change, other: Change) -> Bool { same_field(one, other) and one != other }
+
+spec fn any_contradicts(messages: [Message], site: Name, change: Change) -> Bool {
+  any message in messages {
+    message.site == site and any other in message.changes { contradicts(other, change) }
+  }
+}
+
+// A held message shows that the station has used a number that it hasn't decoded.
+pub spec fn Station.is_behind_itself(self) -> Bool {
+  any id: Id {
+    id.team == @call_sign
+      and not is_among(id, @inbox.decoded.messages)
+      and any message in @inbox.held { message.id == id or message.had_seen(id) }
+  }
+}
+
 // A value is news unless all that the station has on that topic agrees with it. That includes held
 // messages, or one of them could later replace a value that this team has just found to be true.
 fn is_news(board: Board, held: [Message], site: Name, change: Change) -> Bool {
-  claim result or any report: Report {
-    report.site == site and report.change == change and board.shows(report)
+  spec is_on_board = any report: Report {
+    board.shows(report) and report.site == site and report.change == change
   }
+
+  spec has_rival = any report: Report {
+    board.shows(report) and report.site == site and contradicts(report.change, change)
+  }
+
+  claim result == (not is_on_board or has_rival or any_contradicts(held, site, change))
 
   standing = board.reports_on(Topic { site, field: change.field() })
   standing.is_empty() or standing.any(report => report.change != change) or held.any(message => {
@@ -43,6 +79,27 @@ pub fn Station.compose(self, site: Name, findings: [Change]) -> Message? {
           report.site == site and report.change == change and stands(report, @inbox)
         }
     }
+  }
+
+  // It has each finding that's a change, and nothing else. If there's none, there's no message.
+  claim if succeeds {
+    every change: Change {
+      (result is some(message) and message.changes.has(change))
+        == (findings.has(change) and not is_unchanged(@inbox, site, change))
+    }
+  }
+
+  claim if succeeds and result is some(message) {
+    message.id.team == @call_sign and message.site == site and not message.changes.is_empty()
+  }
+
+  // It's refused for these two reasons, and for no other.
+  claim if @inbox.is_shared(@call_sign) {
+    fails :call_sign_shared
+  } else if @is_behind_itself() {
+    fails :own_messages_missing
+  } else {
+    succeeds
   }
 
   id = Id { team: @call_sign, number: @inbox.decoded.count(@call_sign) + 1 }

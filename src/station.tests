@@ -25,6 +25,24 @@ test "a hazard is sent again if a held message is about to clear it" {
   expect sent(["B:1 X +GAS", "B:3 X -GAS"], "+GAS") == sample("A:1 X +GAS SEEN B:1")
 }
 
+test "a held message about another site or field, or that agrees, doesn't make a value news" {
+  held = each("B:3 Y -GAS", "B:3 X -FIRE A=OPEN", "B:3 X +GAS")
+  expect sent(["B:1 X +GAS", held], "+GAS") is none
+}
+
+test "a value that only a held message gives is still news" {
+  expect sent(["B:2 X +GAS"], "+GAS") == sample("A:1 X +GAS")
+}
+
+test "another team's shared call sign or missing messages don't stop a write" {
+  bodies: List<Text> = ["A:1 Y +GAS", "B:1 Y +GAS", "B:1 Z +GAS", "C:2 Y -GAS SEEN A:1"]
+  expect sent(bodies, "A=OPEN") == sample("A:2 X A=OPEN SEEN B:1")
+}
+
+test "a station can't write while one of its own messages is held" {
+  expect sent(["A:1 Y +GAS SEEN B:1"], "A=OPEN") fails :own_messages_missing
+}
+
 test "a station that lacks its own messages doesn't reuse their numbers" {
   expect sent(["A:2 Y +GAS"], "A=OPEN") fails :own_messages_missing
   expect sent(["B:1 Y +GAS SEEN A:1"], "A=OPEN") fails :own_messages_missing
