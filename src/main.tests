@@ -3,6 +3,7 @@ import server/scenarios {
   CommandResult, becomes_true, check_all_or_nothing, check_concurrent, read_file, run_command,
   start_command, write_file,
 }
+import ./drafts { MessageDraft }
 import ./samples { line }
 
 // Runs a test's commands on a machine that has the empty logs `a`, `b` and `hq`, and a transcript.
@@ -164,6 +165,17 @@ test "a request and its answer release what was held" with scenarios {
     }
 
     expect run_command("request hq") == CommandResult {}
+  })
+}
+
+test "a message of any shape is received, saved and resent unchanged" (draft: MessageDraft)
+    with scenarios {
+  message = draft.to_message()
+  sent = "{wire.encode(message)}\n"
+  with_logs(() => {
+    expect run_command("receive hq", sent.lower_ascii()).exit_code == 0
+    expect read_file("hq") == "# sitrep log of HQ\n{sent}"
+    expect run_command("resend hq {message.id}") == CommandResult { stdout: sent }
   })
 }
 

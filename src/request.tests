@@ -1,3 +1,4 @@
+import ./drafts { NameDraft }
 import ./samples { inbox_of }
 
 fn request_after(bodies: [Text]) -> Text? { encode(missing(inbox_of(bodies))) }
@@ -25,6 +26,12 @@ test "a request reads back" (runs: List<(Bool, Number, Number)>) {
   })
 
   if encode(spans) is some(line) { expect parse(line.lower_ascii()) == spans }
+}
+
+test "a request reads back, whatever the call signs" (runs: List<(NameDraft, Number, Number)>) {
+  spans =
+    runs.map(((team, a, b)) => Span { team: team.to_name(), first: min(a, b), last: max(a, b) })
+  if encode(spans) is some(line) { expect parse(line) == spans and is_request(line) }
 }
 
 test "a malformed request is refused" {

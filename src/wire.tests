@@ -1,3 +1,5 @@
+import random
+import ./drafts { MessageDraft }
 import ./samples { line, sample }
 
 const full = "BRAVO:12 MILL-2 A=BLOCKED -FIRE +GAS S=UNDERWAY SEEN ALPHA:3 USAR1:1"
@@ -28,6 +30,35 @@ test "what is written reads back" (access: Access, search: Search, own: Number, 
   expect parse(encode(written)) == written
 }
 
+test "a message of any shape reads back" (draft: MessageDraft) {
+  written = draft.to_message()
+  expect parse(encode(written)) == written
+}
+
+test "any message reads back when its words are copied down in another order and case" (
+  draft: MessageDraft,
+  seed: u64,
+) {
+  written = draft.to_message()
+  var reordered = copy written, rng = random.new(seed)
+  rng.shuffle(edit reordered.changes)
+  rng.shuffle(edit reordered.seen)
+  expect parse(" {encode(reordered).lower_ascii().replace(" ", "\t ")}\r") == written
+}
+
+// Reading back can't show that these are the spellings that saved logs and other stations use.
+test encode_change {
+  :access(:open)           => "A=OPEN"
+  :access(:limited)        => "A=LIMITED"
+  :access(:blocked)        => "A=BLOCKED"
+  :hazard("GAS", :present) => "+GAS"
+  :hazard("GAS", :cleared) => "-GAS"
+  :search(:pending)        => "S=PENDING"
+  :search(:underway)       => "S=UNDERWAY"
+  :search(:suspended)      => "S=SUSPENDED"
+  :search(:complete)       => "S=COMPLETE"
+}
+
 test "case, spacing and the order of words don't matter" {
   expect parse("  {line(full).lower_ascii().replace(" ", " \t")} \r") == sample(full)
   expect sample("C:1 X +GAS A=OPEN SEEN B:1 A:2") == sample("C:1 X A=OPEN +GAS SEEN A:2 B:1")
@@ -43,6 +74,18 @@ test "any one wrong character is caught" {
         or (garbled[at].is_space() and good[at] == ' ')
       if not is_same { expect parse(garbled) fails _ }
     }
+  }
+}
+
+// A wrong space beside a real one drops a character, which a 16-bit check isn't sure to catch.
+type Visible = u8 where '!' <= it <= '~'
+
+test "a wrong character is caught anywhere in any message" (draft: MessageDraft, wrong: Visible) {
+  good = encode(draft.to_message())
+  for at in 0..good.size {
+    var garbled = copy good.bytes
+    garbled[at] = wrong
+    if wrong.upper_ascii() != good[at] { expect parse(garbled) fails _ }
   }
 }
 
