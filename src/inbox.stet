@@ -1,5 +1,5 @@
 // Every message that a station has, each either decoded or held for the reports that it depends on.
-import ./message { Id, Message, Name, Number }
+import ./message { Id, Message, Name, Number, counts_others_once }
 
 pub spec fn is_among(id: Id, messages: [Message]) -> Bool {
   any message in messages { message.id == id }
@@ -31,8 +31,13 @@ pub fn Decoded.counters(self, author: Name) -> List<Id> {
       == (id.team != author and is_among(id, @messages))
   }
 
+  claim counts_others_once(result, author)
+
   var counters = List<Id>()
   for team, number in @counts {
+    invariant counts_others_once(counters, author)
+    invariant every counter in counters { not _rest.has(counter.team) }
+
     if team != author { counters.push(Id { team, number }) }
   }
 

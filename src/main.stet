@@ -6,7 +6,9 @@ import system
 import tasks
 import ./display
 import ./log_file
-import ./message { Access, Change, Message, Name, Search, parse_name, repeated_field }
+import ./message {
+  Access, Change, Message, Name, Search, parse_name, repeated_field, sets_each_field_once,
+}
 import ./request
 import ./station { Refusal }
 import ./wire
@@ -53,6 +55,8 @@ fn name_of(text: Str) -> Name {
 }
 
 fn Findings.changes(self) -> List<Change> {
+  claim if succeeds { sets_each_field_once(result) }
+
   var changes = List<Change>()
   if @access is some(access) { changes.push(:access(access)) }
   if @search is some(search) { changes.push(:search(search)) }
@@ -68,6 +72,7 @@ fn Findings.changes(self) -> List<Change> {
 
 // The message is saved before it's printed, so its number can't go on the air twice.
 fn write(log: Path, site: Name, findings: [Change]) {
+  proved require sets_each_field_once(findings)
   claim before io.write_stdout(_) { io.update returned _ }
 
   (_, receipt) = log_file.add(log, station => {

@@ -94,10 +94,26 @@ pub fn repeated_field(changes: [Change]) -> Field? {
 // ALPHA's messages 1 to 3. Both lists are kept sorted, so that a repeat equals its original.
 pub data Message { id: Id, site: Name, changes: List<Change>, seen: List<Id> }
 
+// Only such a message can be spelled. Any other would make the log that saved it unreadable.
+pub spec fn Message.is_well_formed(self) -> Bool {
+  @changes.size > 0 and sets_each_field_once(@changes) and counts_others_once(@seen, @id.team)
+}
+
+pub spec fn counts_others_once(counters: [Id], author: Name) -> Bool {
+  every at, counter in counters {
+    counter.team != author and every earlier in counters[..at] { earlier.team != counter.team }
+  }
+}
+
 pub fn Message.new(id: Id, site: Name, changes: [Change], seen: [Id]) -> Message {
   claim result.id == id and result.site == site
   claim every change: Change { result.changes.has(change) == changes.has(change) }
   claim every counter: Id { result.seen.has(counter) == seen.has(counter) }
+  claim if changes.size > 0
+      and sets_each_field_once(changes)
+      and counts_others_once(seen, id.team) {
+    result.is_well_formed()
+  }
 
   Message {
     id,

@@ -1,7 +1,7 @@
 // A team or a coordinator, and the messages that it writes.
 import ./board { Board, Report, Topic, stands }
 import ./inbox { Inbox, is_among }
-import ./message { Change, Id, Message, Name, same_field }
+import ./message { Change, Id, Message, Name, same_field, sets_each_field_once }
 
 pub data Station { call_sign: Name, inbox: Inbox }
 
@@ -60,6 +60,8 @@ fn is_news(board: Board, held: [Message], site: Name, change: Change) -> Bool {
 
 // Returns the station's next message, with only the fields that are news, or none if none is.
 pub fn Station.compose(self, site: Name, findings: [Change]) -> Message? {
+  proved require sets_each_field_once(findings)
+
   // It has seen just what's decoded, and no message that the station has uses its number.
   claim if succeeds and result is some(message) {
     every id: Id {
@@ -90,7 +92,7 @@ pub fn Station.compose(self, site: Name, findings: [Change]) -> Message? {
   }
 
   claim if succeeds and result is some(message) {
-    message.id.team == @call_sign and message.site == site and not message.changes.is_empty()
+    message.id.team == @call_sign and message.site == site and message.is_well_formed()
   }
 
   // It's refused for these two reasons, and for no other.

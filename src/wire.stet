@@ -5,7 +5,10 @@
 // That's its id, the site, the changes, the counters if there are any, and a check. Case and extra
 // spaces don't matter, since people copy these down by hand.
 import crc
-import ./message { Access, Change, Id, Message, Number, Search, parse_name, repeated_field }
+import ./message {
+  Access, Change, Id, Message, Name, Number, Search, counts_others_once, parse_name, repeated_field,
+  sets_each_field_once,
+}
 
 pub table Problem | reason: Str {
   no_check        | "it doesn't end with a check such as *1A2B, so it may be cut short"
@@ -58,13 +61,17 @@ fn parse_change(word: Str) -> Change? {
 }
 
 fn parse_changes(words: [Str]) -> List<Change> {
+  claim if succeeds { result.size > 0 and sets_each_field_once(result) }
+
   changes = words.map(word => parse_change(word) else fail Problem.bad_change)
   if changes.is_empty() { fail Problem.no_changes }
   if repeated_field(changes) is not none { fail Problem.repeated_field }
   changes
 }
 
-fn parse_counters(words: [Str], author: Str) -> List<Id> {
+fn parse_counters(words: [Str], author: Name) -> List<Id> {
+  claim if succeeds { counts_others_once(result, author) }
+
   counters = words.map(word => parse_id(word) else fail Problem.bad_counter)
   teams = Set.of(counters.map(counter => counter.team))
   if counters.is_empty() or teams.size < counters.size or teams.has(author) {
@@ -84,6 +91,8 @@ fn checked_body(line: [u8]) -> Text {
 }
 
 pub fn parse(line: [u8]) -> Message {
+  claim if succeeds { result.is_well_formed() }
+
   body = checked_body(line)
   words = body.words().list()
   id = parse_id(words.first() else fail Problem.bad_id) else fail Problem.bad_id
