@@ -43,6 +43,7 @@ pub spec fn Board.shows(self, report: Report) -> Bool {
 
 // Each message has to come after those that its author had seen.
 pub fn Board.new(decoded: [Message], shared_call_signs: Set<Name>) -> Board {
+  claim identical(result.shared_call_signs, shared_call_signs)
   claim every report: Report {
     result.shows(report) == survives(report, decoded, shared_call_signs.has(report.source.team))
   }
@@ -64,9 +65,18 @@ pub spec fn survives(report: Report, messages: [Message], is_shared: Bool) -> Bo
 // A decoded report stands until a decoded message follows it up, and forever if its call sign is
 // shared.
 pub spec fn stands(report: Report, inbox: Inbox) -> Bool {
-  (any message in inbox.decoded.messages { says(message, report) })
-    and (inbox.is_shared(report.source.team)
-      or every later in inbox.decoded.messages { not follows_up(later, report) })
+  stands_among(report, inbox.decoded.messages, inbox.is_shared(report.source.team))
+}
+
+// The same, as it was when just `count` of the messages had been decoded.
+pub spec fn stood_after(report: Report, inbox: Inbox, count: Int) -> Bool {
+  0 <= count <= inbox.decoded.messages.size
+    and stands_among(report, inbox.decoded.messages[..count], inbox.is_shared(report.source.team))
+}
+
+spec fn stands_among(report: Report, messages: [Message], is_shared: Bool) -> Bool {
+  (any message in messages { says(message, report) })
+    and (is_shared or every later in messages { not follows_up(later, report) })
 }
 
 pub fn Board.of(inbox: Inbox) -> Board {

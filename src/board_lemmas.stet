@@ -2,14 +2,12 @@
 part of board
 
 // A report's message can't come after one that follows it up, unless two messages share its id.
-proof fn replay_matches_rule(report: Report, inbox: Inbox, count: Int) {
+pub proof fn replay_matches_rule(report: Report, inbox: Inbox, count: Int) {
   require 0 <= count <= inbox.decoded.messages.size
 
   spec done = inbox.decoded.messages[..count]
   spec is_shared = inbox.is_shared(report.source.team)
-  claim survives(report, done, is_shared)
-    == ((any message in done { says(message, report) })
-      and (is_shared or every later in done { not follows_up(later, report) }))
+  claim survives(report, done, is_shared) == stood_after(report, inbox, count)
 
   decreases count
 

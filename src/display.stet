@@ -1,9 +1,10 @@
 // What coordinators read. Everything on the board is sorted, so arrival order can't show through.
 import unicode
-import ./board { Board, Report, held_hazards, is_disputed, reports_in }
+import ./board { Board, Report, held_hazards, is_disputed }
 import ./inbox { Inbox, Receipt }
 import ./message { Id, Message }
 import ./request
+import ./verdict { Verdict, verdicts_since }
 
 // The reports that give one value for one topic, such as `blocked (ALPHA:1, BRAVO:2)`.
 data Side { value: Text, sources: Text }
@@ -103,37 +104,22 @@ fn describe(report: Report) -> Text {
   "{report.source} {report.site} {report.change.field().label()} {report.change.value()}"
 }
 
-// Says how a report bears on those that stand, just before its message is applied.
-fn verdict(board: Board, message: Message, report: Report) -> Text {
-  standing = board.reports_on(report.topic())
-  if standing.is_empty() { return "new" }
-  groups = standing.group_by(
-    earlier => relation(board.would_replace(message, earlier), earlier.change == report.change)
-  )
-  groups.map((words, reports) => "{words} {list_sides(reports, " and ")}").sorted().join("; ")
-}
-
-table relation(is_replaced: Bool, is_same_value: Bool) -> Text {
-  true  | false => "corrects"
-  true  | true  => "confirms"
-  false | false => "DISAGREES with"
-  false | true  => "agrees with"
+fn verdict_line(verdict: Verdict) -> Text {
+  phrases = verdict.comparisons
+    .group_by(comparison => comparison.relation)
+    .map(
+      (
+        relation,
+        group,
+      ) => "{relation.words} {list_sides(group.map(comparison => comparison.earlier), " and ")}"
+    )
+  "{describe(verdict.report)}: {if phrases.is_empty() { "new" } else { phrases.sorted().join("; ") }}"
 }
 
 // Returns a line for each report that has just been decoded, for each message that has just been
 // held and its hazards, and for what's still missing.
 pub fn news(inbox: Inbox, receipt: Receipt) -> List<Text> {
-  var lines = List<Text>()
-  decoded = inbox.decoded.messages
-  var board = Board(decoded[..receipt.decoded_before], inbox.shared_call_signs())
-  for message in decoded[receipt.decoded_before..] {
-    for report in reports_in(message) {
-      lines.push("{describe(report)}: {verdict(board, message, report)}")
-    }
-
-    board.apply(message)
-  }
-
+  var lines = verdicts_since(inbox, receipt.decoded_before).map(verdict => verdict_line(verdict))
   held = Set.of(inbox.held)
   for message in receipt.fresh.filter(message => held.has(message)) {
     lines.push("{message.id} {message.site} held: {waits_for(inbox, message)}")
