@@ -1,56 +1,32 @@
 // What coordinators read. Everything on the board is sorted, so arrival order can't show through.
 import unicode
-import ./board { Board, Report, held_hazards, is_disputed }
+import ./board { Report, held_hazards }
 import ./inbox { Inbox, Receipt }
+import ./listing { Row, Side, disputes, sides_of, site_rows }
 import ./message { Id, Message }
 import ./request
 import ./verdict { Verdict, verdicts_since }
 
-// The reports that give one value for one topic, such as `blocked (ALPHA:1, BRAVO:2)`.
-data Side { value: Text, sources: Text }
-
 fn list_ids(ids: [Id]) -> Text { Set.of(ids.sorted()).map(id => "{id}").join(", ") }
 
-fn sides_of(reports: [Report]) -> List<Side> {
-  var sides = List<Side>()
-  for value, agreeing in reports.group_by(report => report.change.value()) {
-    sides.push(Side { value, sources: list_ids(agreeing.map(report => report.source)) })
-  }
-
-  sides.sorted_by(side => side.value[..])
+fn list_sides(sides: [Side], separator: Str) -> Text {
+  sides.map(side => "{side.change.value()} ({list_ids(side.sources)})").sorted().join(separator)
 }
 
-fn list_sides(reports: [Report], separator: Str) -> Text {
-  sides_of(reports).map(side => "{side.value} ({side.sources})").join(separator)
+fn cells(row: Row) -> List<Text> {
+  Side { site, change, sources } = row.side
+  [site, change.field().label(), change.value(), list_ids(sources), row.mark.words]
 }
 
-fn site_rows(board: Board, held: [Message]) -> List<List<Text>> {
-  var rows = List<List<Text>>()
-  for topic, reports in board.standing {
-    mark = if is_disputed(reports) { "DISPUTED" } else { "" }
-    for side in sides_of(reports) {
-      rows.push([topic.site, topic.field.label(), side.value, side.sources, mark])
-    }
-  }
-
-  for topic, reports in held_hazards(held).group_by(report => report.topic()) {
-    for side in sides_of(reports) {
-      rows.push([topic.site, topic.field.label(), side.value, side.sources, "AWAITING CONTEXT"])
-    }
-  }
-
-  rows.sorted()
+fn site_lines(rows: [Row]) -> List<Text> {
+  aligned = unicode.format_table(rows.map(row => cells(row)).sorted(), [])
+  aligned.lines().map(line => Text(line.trim_end()))
 }
 
-fn disagreements(board: Board) -> List<Text> {
-  var lines = List<Text>()
-  for topic, reports in board.standing {
-    if is_disputed(reports) {
-      lines.push("{topic.site} {topic.field.label()}: {list_sides(reports, " or ")}")
-    }
-  }
-
-  lines.sorted()
+fn disagreements(rows: [Row]) -> List<Text> {
+  disputes(rows)
+    .map((topic, sides) => "{topic.site} {topic.field.label()}: {list_sides(sides, " or ")}")
+    .sorted()
 }
 
 // Names the last message of each team's that this one still needs.
@@ -86,12 +62,11 @@ fn section(title: Str, lines: [Text]) -> Text {
 }
 
 pub fn overview(inbox: Inbox) -> Text {
-  board = Board.of(inbox)
-  sites = unicode.format_table(site_rows(board, inbox.held), [])
+  rows = site_rows(inbox)
   need: List<Text> = if request.encode(request.missing(inbox)) is some(line) { [line] } else { [] }
   var sections: List<Text> = [
-    section("SITES", sites.lines().map(line => Text(line.trim_end()))),
-    section("DISAGREEMENTS", disagreements(board)),
+    section("SITES", site_lines(rows)),
+    section("DISAGREEMENTS", disagreements(rows)),
     section("HELD", held_lines(inbox)),
     section("REQUEST", need),
   ]
@@ -105,15 +80,14 @@ fn describe(report: Report) -> Text {
 }
 
 fn verdict_line(verdict: Verdict) -> Text {
-  phrases = verdict.comparisons
-    .group_by(comparison => comparison.relation)
-    .map(
-      (
-        relation,
-        group,
-      ) => "{relation.words} {list_sides(group.map(comparison => comparison.earlier), " and ")}"
-    )
-  "{describe(verdict.report)}: {if phrases.is_empty() { "new" } else { phrases.sorted().join("; ") }}"
+  if verdict.comparisons.is_empty() { return "{describe(verdict.report)}: new" }
+  var phrases = List<Text>()
+  for relation, group in verdict.comparisons.group_by(comparison => comparison.relation) {
+    sides = sides_of(group.map(comparison => comparison.earlier))
+    phrases.push("{relation.words} {list_sides(sides, " and ")}")
+  }
+
+  "{describe(verdict.report)}: {phrases.sorted().join("; ")}"
 }
 
 // Returns a line for each report that has just been decoded, for each message that has just been
