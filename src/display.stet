@@ -1,6 +1,6 @@
 // What coordinators read. Everything on the board is sorted, so arrival order can't show through.
 import unicode
-import ./board { Report, held_hazards }
+import ./board { Report, held_hazards, says }
 import ./inbox { Inbox, Receipt }
 import ./listing { Row, Side, disputes, sides_of, site_rows }
 import ./message { Id, Message }
@@ -90,16 +90,43 @@ fn verdict_line(verdict: Verdict) -> Text {
   "{describe(verdict.report)}: {phrases.sorted().join("; ")}"
 }
 
+spec fn warns_of(message: Message, hazard: Report) -> Bool {
+  says(message, hazard) and hazard.change is :hazard(_, :present)
+}
+
+fn hazard_line(hazard: Report) -> Text { "{describe(hazard)}: AWAITING CONTEXT" }
+
+fn held_notice(inbox: Inbox, message: Message) -> List<Text> {
+  claim every hazard: Report {
+    if warns_of(message, hazard) { result.has(hazard_line(hazard)) }
+  }
+
+  ["{message.id} {message.site} held: {waits_for(inbox, message)}"]
+    + held_hazards([message]).map(hazard => hazard_line(hazard))
+}
+
+fn held_notices(inbox: Inbox, fresh: [Message]) -> List<Text> {
+  claim every message: Message, hazard: Report {
+    if fresh.has(message) and inbox.held.has(message) and warns_of(message, hazard) {
+      result.has(hazard_line(hazard))
+    }
+  }
+
+  held = Set.of(inbox.held)
+  fresh.filter(message => held.has(message)).flat_map(message => held_notice(inbox, message))
+}
+
 // Returns a line for each report that has just been decoded, for each message that has just been
 // held and its hazards, and for what's still missing.
 pub fn news(inbox: Inbox, receipt: Receipt) -> List<Text> {
-  var lines = verdicts_since(inbox, receipt.decoded_before).map(verdict => verdict_line(verdict))
-  held = Set.of(inbox.held)
-  for message in receipt.fresh.filter(message => held.has(message)) {
-    lines.push("{message.id} {message.site} held: {waits_for(inbox, message)}")
-    for hazard in held_hazards([message]) { lines.push("{describe(hazard)}: AWAITING CONTEXT") }
+  claim every at, verdict in verdicts_since(inbox, receipt.decoded_before) {
+    result.get(at) == verdict_line(verdict)
   }
 
+  claim every line in held_notices(inbox, receipt.fresh) { result.has(line) }
+
+  var lines = verdicts_since(inbox, receipt.decoded_before).map(verdict => verdict_line(verdict))
+  lines.append(held_notices(inbox, receipt.fresh))
   lines.append(clash_warnings(inbox))
   if request.encode(request.missing(inbox)) is some(line) { lines.push(line) }
   lines

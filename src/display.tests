@@ -1,4 +1,4 @@
-import ./samples { inbox_of }
+import ./samples { inbox_of, sample }
 
 expect overview(Inbox())
   == "SITES\n  none\n\nDISAGREEMENTS\n  none\n\nHELD\n  none\n\nREQUEST\n  none\n"
@@ -38,4 +38,17 @@ test "the board warns of a shared call sign" {
     "WARNINGS\n  Two logs may share the call sign A, so none of its reports is replaced. "
       + "Different messages are numbered A:1.\n"
   )
+}
+
+test "the news has the verdicts, then what has just been held, and then the request" {
+  var inbox = inbox_of(["A:1 X A=OPEN", "B:1 X A=OPEN", "C:1 X A=LIMITED", "E:2 X +SMOKE"])
+  receipt = inbox.receive(["E:3 Y +FIRE -FLOOD +GAS", "D:1 X A=BLOCKED S=PENDING"].map(sample))
+  expect news(inbox, receipt) == [
+    "D:1 X access blocked: DISAGREES with limited (C:1) and open (A:1, B:1)",
+    "D:1 X search pending: new",
+    "E:3 Y held: waits for E:2",
+    "E:3 Y hazard FIRE present: AWAITING CONTEXT",
+    "E:3 Y hazard GAS present: AWAITING CONTEXT",
+    "NEED E:1",
+  ]
 }
