@@ -34,10 +34,18 @@ pub fn load(path: Path) -> Station {
   parse(io.read(path) catch io.Error { reason: :missing, .. } { fail Unreadable.missing })
 }
 
+fn line_of(message: Message) -> List<u8> { "{wire.encode(message)}\n".into_bytes() }
+
 fn with_lines(contents: [u8], messages: [Message]) -> List<u8> {
+  // All that was there is kept, and each message gets a line of its own.
+  claim result
+    == contents
+      + (if contents.ends_with("\n") { "" } else { "\n" }).bytes
+      + messages.flat_map(message => line_of(message))
+
   var extended = copy contents
   if not extended.ends_with("\n") { extended.push('\n') }
-  for message in messages { extended.extend("{wire.encode(message)}\n") }
+  for message in messages { extended.append(line_of(message)) }
   extended
 }
 
@@ -48,6 +56,22 @@ pub fn add<E>(
 ) -> (Inbox, Receipt) {
   var outcome: (Inbox, Receipt)? = none
   io.update(path, saved => {
+    // The log gains just the messages on the receipt.
+    claim if succeeds {
+      saved is some(before)
+        and outcome is some((_, added))
+        and result == with_lines(before, added.fresh)
+    }
+
+    // The log didn't have those, and the caller's inbox has just what the log now has.
+    claim if succeeds and saved is some(before) and outcome is some((now, added)) {
+      every message: Message {
+        was_saved = parse(before).inbox.has(message)
+        is_added = added.fresh.has(message)
+        now.has(message) == (was_saved or is_added) and not (was_saved and is_added)
+      }
+    }
+
     contents = saved else fail Unreadable.missing
     var station = parse(contents)
     receipt = station.inbox.receive(choose(station))

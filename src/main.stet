@@ -13,6 +13,9 @@ import ./request
 import ./station { Refusal }
 import ./wire
 
+// No command changes a file, except by starting a log or adding to one.
+claim never uses files except [files.read, log_file.create, log_file.add]
+
 // Writes and decodes rescue teams' radio updates. Each team and coordinator keeps its own log.
 type Command =
   | init(log: cli.File, call_sign: Text)        // start a station's log
