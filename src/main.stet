@@ -47,6 +47,10 @@ fn print(text: Str) {
 
 fn print_lines(lines: [Text]) { print(lines.map(line => "{line}\n").join("")) }
 
+fn print_messages(messages: [Message]) {
+  print_lines(messages.map(message => wire.encode(message)))
+}
+
 fn complain(exit_code: u8, message: Str) -> u8 {
   io.report(exit_code, "sitrep: {system.unquoted_line(message)}")
 }
@@ -91,6 +95,15 @@ fn write(log: Path, site: Name, findings: [Change]) {
 }
 
 fn receive_messages(log: Path, messages: [Message]) {
+  // It prints the news of what the log has just gained.
+  claim if succeeds {
+    any log_file.add(_, _) returned (inbox, receipt) {
+      any display.news(shown, added) returned lines {
+        identical(shown, inbox) and added == receipt and print_lines(lines) returned _
+      }
+    }
+  }
+
   (inbox, receipt) = log_file.add(log, _ => messages)
   repeats = messages.size - receipt.fresh.size
   if repeats > 0 {
@@ -152,11 +165,27 @@ fn print_request(log: Path) {
 }
 
 fn resend(log: Path, words: [Text]) -> u8 {
+  // It prints this log's answer to the request and nothing else, or exits with 1 if there's none.
+  claim if succeeds {
+    any request.parse(text) returned some(spans) {
+      any log_file.load(path) returned station {
+        answer = request.answer(station.inbox, spans)
+        is_answered = if answer.is_empty() {
+          result == 1 and io.write_stdout never called
+        } else {
+          result == 0 and io.write_stdout.calls.size == 1 and print_messages(answer) returned _
+        }
+
+        text == words.join(" ") and path == log and is_answered
+      }
+    }
+  }
+
   spans = request.parse(words.join(" "))
     else fail Failure.usage("expected a request such as NEED ALPHA:2-4,7 BRAVO:1")
   messages = request.answer(log_file.load(log).inbox, spans)
   if messages.is_empty() { return complain(1, "this log has none of those messages") }
-  print_lines(messages.map(message => wire.encode(message)))
+  print_messages(messages)
   0
 }
 
