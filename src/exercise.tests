@@ -1,10 +1,10 @@
-// Whole exercises, checked against a model that has no counters. It remembers the very messages
-// that each author had seen, and applies the spec's words to those.
+// Whole exercises, checked against the model.
 import random
-import ./board { Board, held_hazards }
+import ./board { Board, Report, held_hazards }
 import ./display
 import ./inbox { Inbox }
 import ./message { Change, Id, Message, Name }
+import ./model { Entry, Finding, Sent, Site, View, one_for_each_field, random_findings }
 import ./request
 import ./samples
 import ./station { Station }
@@ -13,53 +13,31 @@ import ./wire
 type Team = Int where 0 <= it < 3
 const call_signs: List<Name> = ["A", "B", "C"]
 
-// `topic` is the model's own name for the site and field.
-table Finding  | site: Str | topic: Str  | fields: Str {
-  mill_open    | "MILL"    | "mill door" | "A=OPEN"
-  mill_blocked | "MILL"    | "mill door" | "A=BLOCKED"
-  mill_gas     | "MILL"    | "mill gas"  | "+GAS"
-  mill_no_gas  | "MILL"    | "mill gas"  | "-GAS"
-  mill_fire    | "MILL"    | "mill fire" | "+FIRE"
-  barn_gas     | "BARN"    | "barn gas"  | "+GAS"
+fn changes_of(findings: [Finding]) -> List<Change> {
+  findings.map(finding => samples.sample("A:1 X {finding.word}").changes[0])
 }
 
-fn Finding.change(self) -> Change { samples.sample("A:1 X {@fields}").changes[0] }
-
-// The model names a message by its position in the list of those sent.
-data Sent { id: Id, line: Text, finding: Finding, seen: Set<Int> }
-
-fn model_decoded(sent: [Sent], arrived: Set<Int>) -> Set<Int> {
-  var decoded = Set<Int>()
-  for at, message in sent {
-    if arrived.has(at) and decoded.has_all(message.seen) { decoded.add(at) }
-  }
-
-  decoded
+fn expect_reports(reports: [Report], entries: [Entry], sent: [Sent]) {
+  expect reports.size == entries.size
+  expect Set.of(reports.map(report => ("{report.source} {report.site}", report.change)))
+    == Set.of(entries.map(entry => {
+      ("{sent[entry.at].id()} {entry.site.word}", changes_of([entry.finding])[0])
+    }))
 }
 
-fn expect_model(inbox: Inbox, sent: [Sent], arrived: Set<Int>) {
-  decoded = model_decoded(sent, arrived)
-  held = arrived.difference(decoded)
-  expect Set.of(inbox.held.map(message => message.id)) == Set.of(held.map(at => sent[at].id))
-
-  standing = decoded.filter(at => not decoded.any(later => {
-    sent[later].finding.topic == sent[at].finding.topic and sent[later].seen.has(at)
-  }))
+fn expect_model(inbox: Inbox, view: View) {
+  expect inbox.held.map(message => "{message.id}").sorted()
+    == view.held.map(at => view.sent[at].id()).sorted()
 
   shown = Board.of(inbox).standing.values().flat_map(reports => reports)
-  expect shown.size == standing.size
-  expect Set.of(shown.map(report => (report.source, report.change)))
-    == Set.of(standing.map(at => (sent[at].id, sent[at].finding.change())))
-
-  hazards = held.filter(at => sent[at].finding.fields.starts_with("+"))
-  expect Set.of(held_hazards(inbox.held).map(report => report.source))
-    == Set.of(hazards.map(at => sent[at].id))
-  expect display.overview(inbox).contains("AWAITING CONTEXT") == not hazards.is_empty()
+  expect_reports(shown, view.standing(), view.sent)
+  expect_reports(held_hazards(inbox.held), view.held_hazards(), view.sent)
+  expect display.overview(inbox).contains("AWAITING CONTEXT") == not view.held_hazards().is_empty()
 
   spans = request.missing(inbox)
-  for at, message in sent {
-    is_needed = not arrived.has(at) and held.any(waiting => sent[waiting].seen.has(at))
-    expect spans.any(span => span.has(message.id)) == is_needed
+  for at, message in view.sent {
+    id = Id { team: message.team, number: message.number }
+    expect spans.any(span => span.has(id)) == view.needs(at)
   }
 }
 
@@ -72,30 +50,34 @@ fn overview_after_shuffle(messages: [Message], seed: u64) -> Text {
 }
 
 test "every station agrees with the model, throughout an exercise" (seed: u64) {
-  var rng = random.new(seed), sent = List<Sent>()
+  var rng = random.new(seed), sent = List<Sent>(), on_air = List<Text>()
   var stations = call_signs.map(call_sign => Station { call_sign, inbox: Inbox() })
   var arrived = List.filled(stations.size, Set<Int>())
   for _ in 0..50 {
     team = rng.below(stations.size)
+    edit station = stations[team]
     if sent.is_empty() or rng.below(3) == 0 {
-      finding = Finding.all[rng.below(Finding.all.size)]
-      message = stations[team].compose(finding.site, [finding.change()]) else continue
-      seen = model_decoded(sent, arrived[team])
-      expect sent.all(earlier => earlier.id != message.id)
-      sent.push(Sent { id: message.id, line: wire.encode(message), finding, seen })
-      arrived[team].add(sent.size - 1)
-      _ = stations[team].inbox.receive([message])
+      (site, findings) = (Site.all[rng.below(Site.all.size)], random_findings(edit rng))
+      expected = View(sent, arrived[team]).write(station.call_sign, site, findings)
+      written = station.compose(site.word, changes_of(findings))
+      expect written.map(message => ("{message.id}", message.changes))
+        == expected.map(message => (message.id(), changes_of(message.findings)))
+      (some(message), some(modeled)) = (written, expected) else continue
+      arrived[team].add(sent.size)
+      sent.push(modeled)
+      on_air.push(wire.encode(message))
+      _ = station.inbox.receive([message])
     } else {
-      at = rng.below(sent.size)
-      arrived[team].add(at)
-      _ = stations[team].inbox.receive([wire.parse(sent[at].line)])
+      batch = List.filled_by(1 + rng.below(3), _ => rng.below(sent.size))
+      arrived[team].extend(batch)
+      _ = station.inbox.receive(batch.map(at => wire.parse(on_air[at])))
     }
 
-    expect_model(stations[team].inbox, sent, arrived[team])
+    expect_model(station.inbox, View(sent, arrived[team]))
   }
 
   // One request is enough to release everything that's held.
-  all_sent = sent.map(message => wire.parse(message.line))
+  all_sent = on_air.map(line => wire.parse(line))
   for edit station in stations {
     expect overview_after_shuffle(station.inbox.messages(), seed) == display.overview(station.inbox)
     spans = request.missing(station.inbox)
@@ -106,7 +88,15 @@ test "every station agrees with the model, throughout an exercise" (seed: u64) {
 
 // Any message at all, so numbers clash, and counters may go backward or cite each other.
 type Count = Int where 0 <= it <= 2
-data Forgery { team: Team, previous: Count, counters: [Count; 3], finding: Finding }
+
+data Forgery {
+  team: Team,
+  previous: Count,
+  counters: [Count; 3],
+  site: Site,
+  finding: Finding,
+  more: List<Finding>,
+}
 
 fn Forgery.message(self) -> Message {
   var seen = List<Id>()
@@ -115,7 +105,7 @@ fn Forgery.message(self) -> Message {
   }
 
   id = Id { team: call_signs[@team], number: @previous + 1 }
-  Message(id, @finding.site, [@finding.change()], seen)
+  Message(id, @site.word, changes_of(one_for_each_field([@finding] + @more)), seen)
 }
 
 test "arrival order doesn't change the board, whatever the messages say" (
