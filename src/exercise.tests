@@ -5,6 +5,7 @@ import ./display
 import ./inbox { Inbox }
 import ./message { Change, Id, Message, Name }
 import ./model { Entry, Finding, Sent, Site, View, one_for_each_field, random_findings }
+import ./model_text { board_text, expect_news }
 import ./request
 import ./samples
 import ./station { Station }
@@ -32,7 +33,7 @@ fn expect_model(inbox: Inbox, view: View) {
   shown = Board.of(inbox).standing.values().flat_map(reports => reports)
   expect_reports(shown, view.standing(), view.sent)
   expect_reports(held_hazards(inbox.held), view.held_hazards(), view.sent)
-  expect display.overview(inbox).contains("AWAITING CONTEXT") == not view.held_hazards().is_empty()
+  expect display.overview(inbox) == board_text(view)
 
   spans = request.missing(inbox)
   for at, message in view.sent {
@@ -69,8 +70,11 @@ test "every station agrees with the model, throughout an exercise" (seed: u64) {
       _ = station.inbox.receive([message])
     } else {
       batch = List.filled_by(1 + rng.below(3), _ => rng.below(sent.size))
+      earlier = copy arrived[team]
       arrived[team].extend(batch)
-      _ = station.inbox.receive(batch.map(at => wire.parse(on_air[at])))
+      receipt = station.inbox.receive(batch.map(at => wire.parse(on_air[at])))
+      news = display.news(station.inbox, receipt)
+      expect_news(news, View(sent, earlier), View(sent, arrived[team]), batch)
     }
 
     expect_model(station.inbox, View(sent, arrived[team]))

@@ -52,7 +52,7 @@ pub fn View.new(sent: [Sent], arrived: Set<Int>) -> View {
   View { sent, decoded, held: arrived.difference(decoded) }
 }
 
-fn View.entries(self, positions: [Int]) -> List<Entry> {
+pub fn View.entries(self, positions: [Int]) -> List<Entry> {
   positions.flat_map(at => @sent[at].findings.map(finding => Entry {
     at,
     site: @sent[at].site,
@@ -60,7 +60,7 @@ fn View.entries(self, positions: [Int]) -> List<Entry> {
   }))
 }
 
-fn on_field(entries: [Entry], site: Site, field: Str) -> List<Entry> {
+pub fn on_field(entries: [Entry], site: Site, field: Str) -> List<Entry> {
   entries.filter(entry => entry.site == site and entry.finding.field == field)
 }
 

@@ -1,0 +1,155 @@
+// What the model expects a station to print.
+import ./model { Entry, View, on_field }
+
+fn in_order(view: View, positions: [Int]) -> List<Int> {
+  positions.sorted_by(at => (view.sent[at].team[..], view.sent[at].number))
+}
+
+fn ids(view: View, positions: [Int]) -> Text {
+  in_order(view, positions).map(at => view.sent[at].id()).join(", ")
+}
+
+// Returns each value that these give, with the messages that give it.
+fn sides(view: View, entries: [Entry]) -> List<(Text, Text)> {
+  entries
+    .group_by(entry => Text(entry.finding.value))
+    .map((value, agreeing) => (value, ids(view, agreeing.map(entry => entry.at))))
+    .sorted()
+}
+
+fn cite(view: View, entries: [Entry], separator: Str) -> Text {
+  sides(view, entries).map(((value, sources)) => "{value} ({sources})").join(separator)
+}
+
+// Returns the last message of each team's that this one had seen.
+fn latest_seen(view: View, at: Int) -> List<Int> {
+  seen = view.sent[at].seen
+  in_order(view, seen.keys().filter(one => {
+    not seen.any(other => other > one and view.sent[other].team == view.sent[one].team)
+  }))
+}
+
+fn waits_for(view: View, at: Int) -> Text {
+  "waits for {ids(view, latest_seen(view, at).filter(seen => not view.decoded.has(seen)))}"
+}
+
+fn heading(view: View, at: Int) -> Text { "{view.sent[at].id()} {view.sent[at].site.word}" }
+
+// This has one line, or none.
+fn request_lines(view: View) -> List<Text> {
+  needed = List.filled_by(view.sent.size, at => Int(at)).filter(at => view.needs(at))
+  if needed.is_empty() { return [] }
+  var line = "NEED"
+  for team, positions in in_order(view, needed).group_by(at => view.sent[at].team) {
+    numbers = positions.map(at => view.sent[at].number)
+    line.add(" {team}:{numbers[0]}")
+    for number in numbers[1..] {
+      if not numbers.has(number - 1) {
+        line.add(",{number}")
+      } else if not numbers.has(number + 1) {
+        line.add("-{number}")
+      }
+    }
+  }
+
+  [line]
+}
+
+fn by_topic(entries: [Entry]) -> Map<(Text, Text), List<Entry>> {
+  entries.group_by(entry => (Text(entry.site.word), Text(entry.finding.field)))
+}
+
+fn aligned(rows: [List<Text>]) -> List<Text> {
+  rows.map(row => {
+    var line = ""
+    for column, cell in row {
+      width = rows.map(other => other[column].size).max() else panic("there's a row")
+      line.add(cell.pad_end(width + 2))
+    }
+
+    Text(line.trim_end())
+  })
+}
+
+fn section(title: Str, lines: [Text]) -> Text {
+  "{title}\n  {if lines.is_empty() { "none" } else { lines.join("\n  ") }}\n"
+}
+
+pub fn board_text(view: View) -> Text {
+  var rows = List<List<Text>>(), disputes = List<Text>()
+  for (site, field), entries in by_topic(view.standing()) {
+    is_disputed = sides(view, entries).size > 1
+    if is_disputed {
+      disputes.push("{site} {field}: {cite(view, entries, " or ")}")
+    }
+
+    for (value, sources) in sides(view, entries) {
+      rows.push([site, field, value, sources, if is_disputed { "DISPUTED" } else { "" }])
+    }
+  }
+
+  for (site, field), entries in by_topic(view.held_hazards()) {
+    rows.push([
+      site,
+      field,
+      "present",
+      ids(view, entries.map(entry => entry.at)),
+      "AWAITING CONTEXT",
+    ])
+  }
+
+  held = in_order(view, view.held.keys()).map(at => "{heading(view, at)} {waits_for(view, at)}")
+  [
+    section("SITES", aligned(rows.sorted())),
+    section("DISAGREEMENTS", disputes.sorted()),
+    section("HELD", held),
+    section("REQUEST", request_lines(view)),
+  ].join("\n")
+}
+
+fn describe(view: View, entry: Entry) -> Text {
+  "{heading(view, entry.at)} {entry.finding.field} {entry.finding.value}"
+}
+
+// The view is from just before the entry's message is decoded.
+fn verdict(view: View, entry: Entry) -> Text {
+  standing = on_field(view.standing(), entry.site, entry.finding.field)
+  if standing.is_empty() { return "new" }
+  groups = standing.group_by(earlier => {
+    is_same = earlier.finding == entry.finding
+    if view.sent[entry.at].seen.has(earlier.at) {
+      Text(if is_same { "confirms" } else { "corrects" })
+    } else {
+      Text(if is_same { "agrees with" } else { "DISAGREES with" })
+    }
+  })
+
+  groups.map((words, entries) => "{words} {cite(view, entries, " and ")}").sorted().join("; ")
+}
+
+// The spec leaves open the order of messages that hadn't seen each other, so that alone is taken
+// from what was printed.
+pub fn expect_news(printed: [Text], before: View, after: View, batch: [Int]) {
+  released = after.decoded.difference(before.decoded).keys().sorted_by(at => {
+    printed.find_where(line => line.starts_with(heading(after, at))) else printed.size
+  })
+
+  var lines = List<Text>(), view = copy before
+  for at in released {
+    expect view.decoded.has_all(view.sent[at].seen)
+    for entry in view.entries([at]) {
+      lines.push("{describe(view, entry)}: {verdict(view, entry)}")
+    }
+
+    view.decoded.add(at)
+  }
+
+  for at in Set.of(batch).filter(at => after.held.has(at) and not before.held.has(at)) {
+    lines.push("{heading(after, at)} held: {waits_for(after, at)}")
+    for hazard in after.held_hazards().filter(hazard => hazard.at == at) {
+      lines.push("{describe(after, hazard)}: AWAITING CONTEXT")
+    }
+  }
+
+  expect printed == lines + request_lines(after)
+}
