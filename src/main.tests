@@ -3,6 +3,7 @@ import server/scenarios {
   CommandResult, becomes_true, check_all_or_nothing, check_concurrent, read_file, run_command,
   start_command, write_file,
 }
+import ./commands { check_exercise }
 import ./drafts { MessageDraft }
 import ./samples { line }
 
@@ -202,6 +203,10 @@ test "on a live feed, a hazard is shown at once, and other commands can use the 
     expect feed.wait_for_exit(1s) == 0
     expect feed.stdout().contains("A:1 MILL access open: DISAGREES with blocked (HQ:1)\n")
   })
+}
+
+test "every command prints and saves what the model does" (seed: u64) with scenarios {
+  scenarios.run(main, autostart: false, () => check_exercise(seed))
 }
 
 table Concurrent | arguments: Str {

@@ -35,8 +35,17 @@ fn waits_for(view: View, at: Int) -> Text {
 
 fn heading(view: View, at: Int) -> Text { "{view.sent[at].id()} {view.sent[at].site.word}" }
 
+// Returns a message's words, without its check.
+pub fn message_body(view: View, at: Int) -> Text {
+  message = view.sent[at]
+  fields = message.findings.map(finding => finding.word).join(" ")
+  others = latest_seen(view, at).filter(seen => view.sent[seen].team != message.team)
+  if others.is_empty() { return "{heading(view, at)} {fields}" }
+  "{heading(view, at)} {fields} SEEN {others.map(seen => view.sent[seen].id()).join(" ")}"
+}
+
 // This has one line, or none.
-fn request_lines(view: View) -> List<Text> {
+pub fn request_lines(view: View) -> List<Text> {
   needed = List.filled_by(view.sent.size, at => Int(at)).filter(at => view.needs(at))
   if needed.is_empty() { return [] }
   var line = "NEED"
