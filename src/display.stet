@@ -90,6 +90,10 @@ fn verdict_line(verdict: Verdict) -> Text {
   "{describe(verdict.report)}: {phrases.sorted().join("; ")}"
 }
 
+fn verdict_lines(inbox: Inbox, start: Size) -> List<Text> {
+  verdicts_since(inbox, start, verdict_line).lines
+}
+
 spec fn warns_of(message: Message, hazard: Report) -> Bool {
   says(message, hazard) and hazard.change is :hazard(_, :present)
 }
@@ -119,13 +123,10 @@ fn held_notices(inbox: Inbox, fresh: [Message]) -> List<Text> {
 // Returns a line for each report that has just been decoded, for each message that has just been
 // held and its hazards, and for what's still missing.
 pub fn news(inbox: Inbox, receipt: Receipt) -> List<Text> {
-  claim every at, verdict in verdicts_since(inbox, receipt.decoded_before) {
-    result.get(at) == verdict_line(verdict)
-  }
-
+  claim verdict_lines(inbox, receipt.decoded_before).is_prefix_of(result)
   claim every line in held_notices(inbox, receipt.fresh) { result.has(line) }
 
-  var lines = verdicts_since(inbox, receipt.decoded_before).map(verdict => verdict_line(verdict))
+  var lines = verdict_lines(inbox, receipt.decoded_before)
   lines.append(held_notices(inbox, receipt.fresh))
   lines.append(clash_warnings(inbox))
   if request.encode(request.missing(inbox)) is some(line) { lines.push(line) }

@@ -81,24 +81,32 @@ fn verdicts_at(inbox: Inbox, position: Size, board: Board) -> List<Verdict> {
     .map(report => Verdict { position, report, comparisons: compare(board, message, report) })
 }
 
+// Only proofs keep the verdicts. Where many reports stand, they'd take far more memory than lines.
+pub data Worded { lines: List<Text>, verdicts: ProofOnly<List<Verdict>> }
+
 // Returns a verdict on each report that was decoded after the first `start` messages.
-pub fn verdicts_since(inbox: Inbox, start: Size) -> List<Verdict> {
+pub fn verdicts_since(inbox: Inbox, start: Size, word: readonly fn(Verdict) -> Text) -> Worded {
   require start <= inbox.decoded.messages.size
-  claim every verdict in result { verdict.is_exact(inbox) }
+  claim result.lines.size == result.verdicts.size
+  claim every at, verdict in result.verdicts { result.lines.get(at) == word(verdict) }
+  claim every verdict in result.verdicts { verdict.is_exact(inbox) }
   claim every position: Int, report: Report {
-    has_verdict(result, position, report)
+    has_verdict(result.verdicts, position, report)
       == (start <= position < inbox.decoded.messages.size
         and says(inbox.decoded.messages[position], report))
   }
 
   decoded = inbox.decoded.messages
-  var verdicts = List<Verdict>(), board = Board(decoded[..start], inbox.shared_call_signs())
+  spec var verdicts = List<Verdict>()
+  var lines = List<Text>(), board = Board(decoded[..start], inbox.shared_call_signs())
   for position in start..decoded.size {
     invariant every report: Report {
       board.shows(report)
         == survives(report, decoded[..position], inbox.is_shared(report.source.team))
     }
 
+    invariant lines.size == verdicts.size
+    invariant every at, verdict in verdicts { lines.get(at) == word(verdict) }
     invariant every verdict in verdicts { verdict.is_exact(inbox) }
     invariant every at: Int, report: Report {
       has_verdict(verdicts, at, report) == (start <= at < position and says(decoded[at], report))
@@ -108,11 +116,13 @@ pub fn verdicts_since(inbox: Inbox, start: Size) -> List<Verdict> {
       replay_matches_rule(report, inbox, position)
     }
 
-    verdicts.append(verdicts_at(inbox, position, board))
+    latest = verdicts_at(inbox, position, board)
+    lines.append(latest.map(verdict => word(verdict)))
+    spec verdicts += latest
     board.apply(decoded[position])
   }
 
-  verdicts
+  Worded { lines, verdicts: proof_only(verdicts) }
 }
 
 // A coordinator is never told that a value was corrected, and then finds it still on the board.

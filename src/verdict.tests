@@ -1,10 +1,12 @@
 import ./samples { inbox_of }
 
+fn summary(verdict: Verdict) -> Text {
+  verdict.comparisons.map(one => "{one.relation.name} {one.earlier.source}").sorted().join(", ")
+}
+
 // Returns how the last report that's decoded compares with earlier ones.
 fn last_verdict(bodies: [Text]) -> Text {
-  verdicts = verdicts_since(inbox_of(bodies), 0)
-  verdict = verdicts.last() else panic("nothing was decoded")
-  verdict.comparisons.map(each => "{each.relation.name} {each.earlier.source}").sorted().join(", ")
+  verdicts_since(inbox_of(bodies), 0, summary).lines.last() else panic("nothing was decoded")
 }
 
 test "one report can correct, confirm, disagree and agree" {
