@@ -76,6 +76,16 @@ test "a log that can't be read is left alone" with scenarios {
   })
 }
 
+test "a damaged log can be received into a new one, which asks for what was lost" with scenarios {
+  with_logs(() => {
+    write_file("a", "# sitrep log of A\nA:1 MILL +GAS *0000\n{lines(["A:2 MILL +FIRE"])}")
+    recovery = run_command("receive b a")
+    expect recovery.exit_code == 1
+    expect recovery.stdout
+      == "A:2 MILL held: waits for A:1\nA:2 MILL hazard FIRE present: AWAITING CONTEXT\nNEED A:1\n"
+  })
+}
+
 test "a log that an editor saved with CR LF and no last line break still works" with scenarios {
   with_logs(() => {
     write_file("a", "# sitrep log of A\r\n{line("A:1 MILL +GAS")}")
@@ -151,6 +161,19 @@ test "a station that hears another use its call sign is warned, and can't write"
   })
 }
 
+test "a station that lacks one of its own messages can't write until it has it" with scenarios {
+  with_logs(() => {
+    _ = run_command("receive a", lines(["B:1 MILL -GAS SEEN A:1"]))
+    saved = read_file("a")
+    expect run_command("write a mill --access open")
+      == refused(1, "not written: {explain(:own_messages_missing)}")
+    expect read_file("a") == saved
+
+    _ = run_command("receive a", lines(["A:1 MILL +GAS"]))
+    expect run_command("write a mill --access open").stdout == lines(["A:2 MILL A=OPEN SEEN B:1"])
+  })
+}
+
 test "a request and its answer release what was held" with scenarios {
   with_logs(() => {
     _ = run_command("write a mill --hazard gas")
@@ -202,6 +225,20 @@ test "on a live feed, a hazard is shown at once, and other commands can use the 
     feed.close_input()
     expect feed.wait_for_exit(1s) == 0
     expect feed.stdout().contains("A:1 MILL access open: DISAGREES with blocked (HQ:1)\n")
+  })
+}
+
+test "a feed that never pauses doesn't keep a hazard waiting" with scenarios {
+  with_logs(() => {
+    feed = start_command("receive hq")
+    for number in 2..30 {
+      feed.type_text(lines(["A:{number} MILL +GAS"]))
+      scenarios.wait(20ms)
+    }
+
+    expect feed.stdout().contains("A:2 MILL hazard GAS present: AWAITING CONTEXT")
+    feed.close_input()
+    expect feed.wait_for_exit(1s) == 0
   })
 }
 
