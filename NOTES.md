@@ -37,5 +37,7 @@ SPEC.md is a short brief. Each of these has a working answer, which the owner ma
 - `receive` passes over blank lines, lines that begin with `#`, and requests. It shows any other
   line that isn't a message on standard error, and keeps the rest.
 - On a live feed, `receive` gathers lines for a tenth of a second before it shows them.
+- If `receive` can't save what it has read, it shows those messages' hazards on standard error, marked
+  MAY NOT BE SAVED, and exits with 2.
 - A log with a damaged line is refused. To recover, start a log with a new call sign, and receive
   the old one into it.

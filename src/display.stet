@@ -132,3 +132,8 @@ pub fn news(inbox: Inbox, receipt: Receipt) -> List<Text> {
   if request.encode(request.missing(inbox)) is some(line) { lines.push(line) }
   lines
 }
+
+// These messages couldn't be added to the log, so they show what held ones would.
+pub fn unsaved_hazards(messages: [Message]) -> List<Text> {
+  held_hazards(messages).map(hazard => "{describe(hazard)}: MAY NOT BE SAVED")
+}

@@ -104,7 +104,12 @@ fn receive_messages(log: Path, messages: [Message]) {
     }
   }
 
-  (inbox, receipt) = log_file.add(log, _ => messages)
+  (inbox, receipt) = log_file.add(log, _ => messages) catch e {
+    // A live feed can't be read again, so this may be the only chance to show its hazards.
+    for line in display.unsaved_hazards(messages) { io.print_error("sitrep: {line}") }
+    fail e
+  }
+
   repeats = messages.size - receipt.fresh.size
   if repeats > 0 {
     print_lines(["ignored {repeats.with_noun("repeat", "repeats")}"])

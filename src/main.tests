@@ -242,6 +242,18 @@ test "a feed that never pauses doesn't keep a hazard waiting" with scenarios {
   })
 }
 
+test "a hazard is shown even if the log can't save it" with scenarios {
+  with_logs(() => {
+    scenarios.main_host().edit_disk(disk => { disk.free_bytes = 0 })
+    outcome = run_command("receive hq", lines(["A:1 MILL A=OPEN +GAS", "B:2 BARN +FIRE -GAS"]))
+    expect outcome.exit_code == 2 and outcome.stdout == ""
+    expect outcome.stderr
+      == "sitrep: A:1 MILL hazard GAS present: MAY NOT BE SAVED\n"
+        + "sitrep: B:2 BARN hazard FIRE present: MAY NOT BE SAVED\n"
+        + "sitrep: hq: the disk is full\n"
+  })
+}
+
 test "every command prints and saves what the model does" (seed: u64) with scenarios {
   scenarios.run(main, autostart: false, () => check_exercise(seed))
 }
