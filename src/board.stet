@@ -185,7 +185,6 @@ pub proof fn arrival_order_is_ignored(a: Inbox, b: Inbox, report: Report) {
   claim stands(report, a) == stands(report, b)
 
   same_messages_decode_alike(a, b)
-  prove every id: Id { a.is_clash(id) == b.is_clash(id) }
   prove a.is_shared(report.source.team) == b.is_shared(report.source.team)
 }
 

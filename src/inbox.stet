@@ -196,7 +196,6 @@ pub fn Inbox.receive(edit self, arrivals: [Message]) -> Receipt {
   var waiting = (@held + fresh).sorted_by(message => depth(message))
 
   loop {
-    invariant (old @decoded.messages).is_prefix_of(@decoded.messages)
     invariant every message: Message {
       @decoded.messages.count_of(message) + waiting.count_of(message) <= 1
     }

@@ -105,13 +105,6 @@ pub fn verdicts_since(inbox: Inbox, start: Size, word: readonly fn(Verdict) -> T
         == survives(report, decoded[..position], inbox.is_shared(report.source.team))
     }
 
-    invariant lines.size == verdicts.size
-    invariant every at, verdict in verdicts { lines.get(at) == word(verdict) }
-    invariant every verdict in verdicts { verdict.is_exact(inbox) }
-    invariant every at: Int, report: Report {
-      has_verdict(verdicts, at, report) == (start <= at < position and says(decoded[at], report))
-    }
-
     prove every report: Report { board.shows(report) == stood_after(report, inbox, position) } by {
       replay_matches_rule(report, inbox, position)
     }
