@@ -9,6 +9,9 @@ SPEC.md is a short brief. Each of these has a working answer, which the owner ma
   a team lost its log? Keeping the first would make arrival order matter, so both are kept. Nobody
   can tell which one a counter means, so from then on no value from that call sign is replaced, and
   its disagreements can't be settled by radio. Until a station has both messages, it can't notice.
+- **Is a 16-bit check enough for rule 7?** It keeps messages short, and catches any one character
+  that's mistaken for another. But about one in 65,536 worse garblings has a check that still
+  matches, and is believed if it also reads as a message. A longer check would change the format.
 - **Which values does the exercise use?** Access is open, limited or blocked. A search is pending,
   underway, suspended or complete. A hazard has any name, and is present or cleared.
 

@@ -68,24 +68,45 @@ CRC-16/CCITT-FALSE of the words before it, in capitals and with single spaces. I
 doesn't stop forgery.
 
 ## What's proved and what's tested
-These are proved for any set of parsed messages:
-- A decoded report stands unless a decoded message that had seen it sets the same field of the same
-  site. Reports from a call sign that two logs are known to share always stand (see NOTES.md).
-- Arrival order and repeats don't change which messages are held or which reports stand.
-- A message is held exactly until all that its author had seen is decoded.
-- A hazard that has arrived either stands or is listed as awaiting context, unless a message that
-  had seen it has reported on it since.
-- The request has exactly the messages that held ones had seen and that haven't arrived.
-- A new message's counters cover exactly what its station has decoded, no message in the log has its
-  number, and it leaves out a finding only if the board already has it. It's printed only after the
-  log has been updated.
+These are proved for any set of parsed messages, in calls that return:
+- **The board.** A decoded report stands unless a decoded message that had seen it sets the same
+  field of the same site. Reports from a call sign that two logs are known to share always stand
+  (see NOTES.md). "Had seen" and "the same field" are stated apart from the code, which is proved
+  to agree.
+- **Its rows.** They list every report that stands and every held hazard, and nothing else. So a
+  hazard that has arrived has a row, unless someone who had seen it has reported on it since. A held
+  hazard is marked as awaiting context. A standing value is marked as disputed, and is among the
+  disagreements, exactly when a different one stands too.
+- **Order.** Arrival order and repeats don't change which messages are held or which reports stand.
+  A message is held exactly until all that its author had seen is decoded.
+- **`receive`.** It prints a line for each report that has just been decoded, and for each hazard
+  that has just been held. A report is compared with exactly those that stood on its field until
+  then. It corrects or confirms those that it replaces, and disagrees or agrees with the others. So
+  a value that's called corrected is off the board, and a different one that stays was called a
+  disagreement.
+- **`write`.** A new message has each finding that's a change, as NOTES.md defines it, and no other
+  field. Its counters cover exactly what its station has decoded, and no message in the log has its
+  number. It's refused only if the call sign is shared, or one of the station's own messages is
+  missing or held. Nothing is printed until the log has been updated.
+- **Requests.** A request has exactly the messages that held ones had seen and that haven't arrived.
+  `resend` gives each message that was asked for and that the log has, once, and no other.
+- **The log.** An update keeps all that the file had, and adds a line for each message that the
+  station has gained, and for no other. A message that's written or parsed has at least one field,
+  none twice, and at most one counter for each other team, as its spelling needs.
 
-These are only tested:
-- What "had seen" and "the same field" mean, which the proofs take from the code. Random exercises
-  check them against a model that has no counters.
-- Spelling and parsing messages and requests, and refusing garbled ones.
-- All printed text, including the board's layout and the words "corrects" and "DISAGREES".
-- That unchanged fields are left out, and when a write is refused.
+The proofs stop at text and at the disk. These are only tested:
+- Spelling and parsing messages and requests, and so that a log reads back. Generated messages have
+  any names, fields and counters.
+- Refusing a garbled message. Its check is compared at run time, on the air and in the log. Tests
+  try single wrong characters and lines that are cut short. Of worse garbling, about one line in
+  65,536 has a check that still matches.
+- Turning rows and verdicts into words, sorting and laying them out, and the lines that say what a
+  held message waits for.
+- That each command passes on the right options and input, and that `board`, `request` and `write`
+  print their answers. For this and the wording, random exercises compare every character that the
+  commands print and save with a model that has no counters. Shared call signs aren't in the model.
+  Their text is tested by examples, and for not depending on arrival order.
+- That a hazard is shown at once on a live feed, and even if the log can't be saved.
 - The log's contents, with two commands at once, a kill, a power cut or a failing disk.
 - Size. Each command reads the whole log. For 100,000 messages, that takes a second or two and
   about 350 MB.
