@@ -79,7 +79,7 @@ These are proved for any set of parsed messages, in calls that return:
   disagreements, exactly when a different one stands too.
 - **Order.** Arrival order and repeats don't change which messages are held or which reports stand.
   A message is held exactly until all that its author had seen is decoded.
-- **`receive`.** It prints a line for each report that has just been decoded, and for each hazard
+- **`receive`.** Its news has a line for each report that has just been decoded, and for each hazard
   that has just been held. A report is compared with exactly those that stood on its field until
   then. It corrects or confirms those that it replaces, and disagrees or agrees with the others. So
   a value that's called corrected is off the board, and a different one that stays was called a
@@ -89,7 +89,7 @@ These are proved for any set of parsed messages, in calls that return:
   number. It's refused only if the call sign is shared, or one of the station's own messages is
   missing or held. Nothing is printed until the log has been updated.
 - **Requests.** A request has exactly the messages that held ones had seen and that haven't arrived.
-  `resend` gives each message that was asked for and that the log has, once, and no other.
+  `resend`'s answer has each message that was asked for and that the log has, once, and no other.
 - **The log.** An update keeps all that the file had, and adds a line for each message that the
   station has gained, and for no other. A message that's written or parsed has at least one field,
   none twice, and at most one counter for each other team, as its spelling needs.
@@ -102,10 +102,10 @@ The proofs stop at text and at the disk. These are only tested:
   65,536 has a check that still matches.
 - Turning rows and verdicts into words, sorting and laying them out, and the lines that say what a
   held message waits for.
-- That each command passes on the right options and input, and that `board`, `request` and `write`
-  print their answers. For this and the wording, random exercises compare every character that the
-  commands print and save with a model that has no counters. Shared call signs aren't in the model.
-  Their text is tested by examples, and for not depending on arrival order.
+- That each command passes on the right options and input, and that its answer reaches the screen.
+  For this and the wording, random exercises compare every character that the commands print and
+  save with a model that has no counters. Shared call signs aren't in the model. Their text is
+  tested by examples, and for not depending on arrival order.
 - That a hazard is shown at once on a live feed, and even if the log can't be saved.
 - The log's contents, with two commands at once, a kill, a power cut or a failing disk.
 - Size. Each command reads the whole log. For 100,000 messages, that takes a second or two and
