@@ -86,6 +86,13 @@ test "a damaged log can be received into a new one, which asks for what was lost
   })
 }
 
+test "a message that looks like a remark doesn't give up its number" with scenarios {
+  with_logs(() => {
+    write_file("a", "# sitrep log of A\n#{line("A:1 MILL +GAS")[1..]}\n")
+    expect run_command("write a barn --access open") == refused(2, "line 2 of the log is damaged")
+  })
+}
+
 test "a log that an editor saved with CR LF and no last line break still works" with scenarios {
   with_logs(() => {
     write_file("a", "# sitrep log of A\r\n{line("A:1 MILL +GAS")}")
@@ -148,6 +155,15 @@ test "receive reports a garbled line, and keeps the others" with scenarios {
     }
 
     expect read_file("hq") == "# sitrep log of HQ\n{lines(["B:1 MILL +FIRE"])}"
+  })
+}
+
+test "receive shows a message that was garbled into a remark, or ran into one" with scenarios {
+  with_logs(() => {
+    good = line("A:1 MILL +GAS")
+    garbled = each("#{good[1..]}", "# shift 1{good}")
+    expect run_command("receive hq", garbled)
+      == refused(1, "line 1 is left out: its check doesn't match, so it was garbled: {garbled}")
   })
 }
 
