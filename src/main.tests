@@ -5,7 +5,7 @@ import server/scenarios {
 }
 import ./commands { check_exercise }
 import ./drafts { MessageDraft }
-import ./samples { line }
+import ./samples { garblings, line, sample }
 
 // Runs a test's commands on a machine that has the empty logs `a`, `b` and `hq`, and a transcript.
 fn with_logs(scene: fn()) {
@@ -165,6 +165,14 @@ test "receive shows a message that was garbled into a remark, or ran into one" w
     expect run_command("receive hq", garbled)
       == refused(1, "line 1 is left out: its check doesn't match, so it was garbled: {garbled}")
   })
+}
+
+test "whichever byte of a transcript is wrong, its message is read or a line is left out" {
+  neighbor = each("", "# shift 1", "NEED B:1")
+  for garbled in garblings("{neighbor}\n{line("A:1 MILL +GAS")}\n{neighbor}\n") {
+    messages = garbled.split('\n').filter_map(text => parse_radio_line(text)) catch _ { continue }
+    expect messages == [sample("A:1 MILL +GAS")]
+  }
 }
 
 test "a station that hears another use its call sign is warned, and can't write" with scenarios {

@@ -15,3 +15,18 @@ pub fn inbox_of(bodies: [Text]) -> Inbox {
   _ = inbox.receive(bodies.map(body => sample(body)))
   inbox
 }
+
+// Returns the text with each of its bytes in turn replaced by each other byte.
+pub fn garblings(text: Str) -> List<List<u8>> {
+  var all = List<List<u8>>()
+  for at, right in text.bytes {
+    for wrong in 0..=255 {
+      if wrong == right { continue }
+      var garbled = copy text.bytes
+      garbled[at] = u8(wrong)
+      all.push(garbled)
+    }
+  }
+
+  all
+}
