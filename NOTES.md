@@ -37,8 +37,10 @@ SPEC.md is a short brief. Each of these has a working answer, which the owner ma
 - `write` is refused if the log knows that its call sign is shared, or that one of its own messages
   is missing or held. A team that loses its log should take a new call sign.
 - A lost message is requested only once a later one shows that it exists.
-- `receive` passes over blank lines, lines that begin with `#`, and requests. It shows any other
-  line that isn't a message on standard error, and keeps the rest.
+- `receive` passes over blank lines, remarks and requests. It shows any other line that isn't a
+  message on standard error, and keeps the rest.
+- A remark begins with `#`, and has no check such as `*1A2B`. So `#` can't hide a message, on the
+  air or in a log.
 - On a live feed, `receive` gathers lines for a tenth of a second before it shows them.
 - If `receive` can't save what it has read, it shows those messages' hazards on standard error, marked
   MAY NOT BE SAVED, and exits with 2.

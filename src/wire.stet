@@ -102,5 +102,13 @@ pub fn parse(line: [u8]) -> Message {
   Message(id, site, parse_changes(rest[..at]), parse_counters(rest[at + 1..], id.team))
 }
 
-// A log or a transcript may have blank lines, and remarks that begin with #.
-pub fn is_remark(line: [u8]) -> Bool { line.trim().is_empty() or line.trim().starts_with("#") }
+fn looks_like_check(word: [u8]) -> Bool {
+  word.size == 5 and word[0] == '*' and word[1..].all(byte => byte.to_digit(16) is not none)
+}
+
+// A log or a transcript may have blank lines, and remarks that begin with #. A line with a check is
+// never a remark, since it may be a message that was garbled or ran into one.
+pub fn is_remark(line: [u8]) -> Bool {
+  text = line.trim()
+  text.is_empty() or (text.starts_with("#") and not text.words().any(looks_like_check))
+}

@@ -110,6 +110,11 @@ test "a right check doesn't excuse nonsense" {
   }
 }
 
+test "a remark may have stars and numbers, but not a check" {
+  expect is_remark(each("", " \t", "#", " #shift", "# A:1 is *dead* *late *12 *12345 1400"))
+  expect not is_remark(each("# A:1 MILL +GAS *C0FA", "#\ra:1 mill +gas *c0fa\r# end", "shift"))
+}
+
 table Word | text: Str {
   id       | "A:1"
   other_id | "B:2"
