@@ -111,6 +111,16 @@ test "a message whose output was lost keeps its number" with scenarios {
   })
 }
 
+test "a write whose output was lost says what to resend, and so does its retry" with scenarios {
+  with_logs(() => {
+    process = start_command("write a mill --hazard gas")
+    process.close_output()
+    expect process.wait_for_exit(1m) == 3
+    expect run_command("write a mill --hazard gas").stderr.contains("resend A:1\n")
+    expect process.stderr().contains("resend A:1\n")
+  })
+}
+
 test "receive tells a correction from a disagreement" with scenarios {
   with_logs(() => {
     write_file("radio", lines(["B:1 MILL A=BLOCKED SEEN A:1", "A:1 MILL A=OPEN +GAS"]))
