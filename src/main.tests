@@ -121,6 +121,30 @@ test "a write whose output was lost says what to resend, and so does its retry" 
   })
 }
 
+// Returns what a team sends if it runs this write, and resends whatever that tells it to.
+fn sent_by_following_advice(command: Str) -> Text {
+  outcome = run_command(command)
+  expect outcome.exit_code == 0
+  (_, some(request)) = outcome.stderr.cut_text("resend ") else return outcome.stdout
+  outcome.stdout + run_command("resend a {request.trim()}").stdout
+}
+
+test "however a write is interrupted, trying again gets its findings on the air" with scenarios {
+  with_logs(() => {
+    var on_air = ""
+    simulate(() => {
+      on_air += run_command("write a mill --hazard gas").stdout
+      on_air += run_command("write a mill --access blocked").stdout
+    })
+
+    on_air += sent_by_following_advice("write a mill --hazard gas --access blocked")
+    _ = run_command("receive hq", on_air)
+    need = run_command("request hq").stdout
+    if not need.is_empty() { on_air += run_command("resend a {need.trim()}").stdout }
+    expect on_air.contains("+GAS") and on_air.contains("A=BLOCKED")
+  })
+}
+
 test "receive tells a correction from a disagreement" with scenarios {
   with_logs(() => {
     write_file("radio", lines(["B:1 MILL A=BLOCKED SEEN A:1", "A:1 MILL A=OPEN +GAS"]))
