@@ -34,6 +34,8 @@ SPEC.md is a short brief. Each of these has a working answer, which the owner ma
   stands until someone who had seen it replaces it.
 - `write` leaves out a field if its value is the only one that stands and no held message differs.
   If that leaves nothing, it says so on standard error, uses no number and exits with 0.
+- If `write` has nothing to send, or its output is lost, it names the messages that `resend` would
+  repeat. It never repeats one itself.
 - `write` is refused if the log knows that its call sign is shared, or that one of its own messages
   is missing or held. A team that loses its log should take a new call sign.
 - A lost message is requested only once a later one shows that it exists.

@@ -3,7 +3,7 @@
 import random
 import server/scenarios { CommandResult, read_file, run_command }
 import ./model { Finding, Sent, Site, View, random_findings }
-import ./model_text { board_text, expect_news, message_body, request_lines }
+import ./model_text { board_text, expect_news, message_body, nothing_to_send, request_lines }
 import ./samples
 
 // Each log is named after its team.
@@ -26,10 +26,7 @@ fn option_for(finding: Finding) -> Text {
 fn Exercise.write(edit self, team: Str, site: Site, findings: [Finding]) {
   outcome = run_command("write {team} {site.name} {findings.map(option_for).join(" ")}")
   message = @view(team).write(team, site, findings) else {
-    expect outcome == CommandResult {
-      stderr: "sitrep: nothing to send, since the board already shows that for {site.word}\n",
-    }
-
+    expect outcome == CommandResult { stderr: nothing_to_send(@view(team), site, findings) }
     return
   }
 

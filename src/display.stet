@@ -1,13 +1,15 @@
 // What coordinators read. Everything on the board is sorted, so arrival order can't show through.
 import unicode
-import ./board { Report, held_hazards, says }
+import ./board { Board, Report, Topic, held_hazards, says }
 import ./inbox { Inbox, Receipt }
 import ./listing { Row, Side, disputes, sides_of, site_rows }
-import ./message { Id, Message }
+import ./message { Change, Id, Message, Name }
 import ./request
 import ./verdict { Verdict, verdicts_since }
 
-fn list_ids(ids: [Id]) -> Text { Set.of(ids.sorted()).map(id => "{id}").join(", ") }
+fn list_ids(ids: [Id], separator: Str = ", ") -> Text {
+  Set.of(ids.sorted()).map(id => "{id}").join(separator)
+}
 
 fn list_sides(sides: [Side], separator: Str) -> Text {
   sides.map(side => "{side.change.value()} ({list_ids(side.sources)})").sorted().join(separator)
@@ -136,4 +138,12 @@ pub fn news(inbox: Inbox, receipt: Receipt) -> List<Text> {
 // These messages couldn't be added to the log, so they show what held ones would.
 pub fn unsaved_hazards(messages: [Message]) -> List<Text> {
   held_hazards(messages).map(hazard => "{describe(hazard)}: MAY NOT BE SAVED")
+}
+
+// Ends with a request for the messages that already gave these findings.
+pub fn nothing_to_send(inbox: Inbox, site: Name, findings: [Change]) -> Text {
+  board = Board.of(inbox)
+  reports = findings.flat_map(change => board.reports_on(Topic { site, field: change.field() }))
+  "nothing to send, since the board already shows that for {site}. "
+    + "If it wasn't heard, resend {list_ids(reports.map(report => report.source), " ")}"
 }

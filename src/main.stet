@@ -77,21 +77,25 @@ fn Findings.changes(self) -> List<Change> {
   changes
 }
 
-// The message is saved before it's printed, so its number can't go on the air twice.
+// The message is saved before it's printed, so its number can't go on the air twice. The log can't
+// tell whether it was ever sent, so when nothing is printed, the team is told what to resend.
 fn write(log: Path, site: Name, findings: [Change]) {
   proved require sets_each_field_once(findings)
   claim before io.write_stdout(_) { io.update returned _ }
 
-  (_, receipt) = log_file.add(log, station => {
+  (inbox, receipt) = log_file.add(log, station => {
     if station.compose(site, findings) is some(message) { [message] } else { [] }
   })
 
   [message] = receipt.fresh else {
-    io.print_error("sitrep: nothing to send, since the board already shows that for {site}")
+    io.print_error("sitrep: {display.nothing_to_send(inbox, site, findings)}")
     return
   }
 
-  print_lines([wire.encode(message)])
+  print_messages([message]) catch e {
+    io.print_error("sitrep: the message is saved. To send it, resend {message.id}")
+    fail e
+  }
 }
 
 fn receive_messages(log: Path, messages: [Message]) {

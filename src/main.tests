@@ -42,8 +42,10 @@ test "write numbers its messages, and sends only what has changed" with scenario
       == CommandResult { stdout: lines(["A:1 MILL A=OPEN +FIRE +GAS"]) }
     expect run_command("write a Mill --access open --clear gas --search underway")
       == CommandResult { stdout: lines(["A:2 MILL -GAS S=UNDERWAY"]) }
-    expect run_command("write a mill --access open")
-      == refused(0, "nothing to send, since the board already shows that for MILL")
+    expect run_command("write a mill --access open") == refused(
+      0,
+      "nothing to send, since the board already shows that for MILL. If it wasn't heard, resend A:1",
+    )
     expect run_command("board a").stdout.contains("  MILL  hazard GAS   cleared   A:2\n")
   })
 }

@@ -1,5 +1,5 @@
 // What the model expects a station to print.
-import ./model { Entry, View, on_field }
+import ./model { Entry, Finding, Site, View, on_field }
 
 fn in_order(view: View, positions: [Int]) -> List<Int> {
   positions.sorted_by(at => (view.sent[at].team[..], view.sent[at].number))
@@ -42,6 +42,13 @@ pub fn message_body(view: View, at: Int) -> Text {
   others = latest_seen(view, at).filter(seen => view.sent[seen].team != message.team)
   if others.is_empty() { return "{heading(view, at)} {fields}" }
   "{heading(view, at)} {fields} SEEN {others.map(seen => view.sent[seen].id()).join(" ")}"
+}
+
+pub fn nothing_to_send(view: View, site: Site, findings: [Finding]) -> Text {
+  given = view.standing().filter(entry => entry.site == site and findings.has(entry.finding))
+  sources = in_order(view, Set.of(given.map(entry => entry.at)).keys())
+  "sitrep: nothing to send, since the board already shows that for {site.word}. "
+    + "If it wasn't heard, resend {sources.map(at => view.sent[at].id()).join(" ")}\n"
 }
 
 // This has one line, or none.
