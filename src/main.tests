@@ -1,4 +1,5 @@
 // These tests run the real main on a simulated machine.
+import sim
 import server/scenarios {
   CommandResult, becomes_true, check_all_or_nothing, check_concurrent, read_file, run_command,
   start_command, write_file,
@@ -311,6 +312,29 @@ test "a hazard is shown even if the log can't save it" with scenarios {
       == "sitrep: A:1 MILL hazard GAS present: MAY NOT BE SAVED\n"
         + "sitrep: B:2 BARN hazard FIRE present: MAY NOT BE SAVED\n"
         + "sitrep: hq: the disk is full\n"
+  })
+}
+
+test "a hazard is shown while another command is stuck, and saved afterward" with scenarios {
+  with_logs(() => {
+    operation = each(1..=30)
+    (written, started) = sim.pause_at_file_operation(
+      operation,
+      1m,
+      () => run_command("write hq barn --access open"),
+      _ => {
+        feed = start_command("receive hq", piped_input: lines(["A:2 MILL +GAS"]))
+        expect becomes_true(2s, () => (feed.stdout() + feed.stderr()).contains("GAS present"))
+        feed
+      },
+    )
+
+    if operation == 30 { expect started is none }  // So no operation was left out.
+    feed = started else return
+    expect written.exit_code == 0 and feed.wait_for_exit(1m) == 0
+    expect feed.stdout().contains("A:2 MILL hazard GAS present: AWAITING CONTEXT")
+    expect run_command("resend hq A:1- HQ:1-").stdout
+      == lines(["A:2 MILL +GAS", "HQ:1 BARN A=OPEN"])
   })
 }
 
