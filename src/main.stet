@@ -98,6 +98,10 @@ fn write(log: Path, site: Name, findings: [Change]) {
   }
 }
 
+fn show_unsaved_hazards(messages: [Message]) {
+  for line in display.unsaved_hazards(messages) { io.print_error("sitrep: {line}") }
+}
+
 fn receive_messages(log: Path, messages: [Message]) {
   // It prints the news of what the log has just gained.
   claim if succeeds {
@@ -108,9 +112,12 @@ fn receive_messages(log: Path, messages: [Message]) {
     }
   }
 
+  // It never waits long for another command while it has hazards that it hasn't shown.
+  claim before io.update(wait: wait) { wait <= 1s or show_unsaved_hazards(messages) returned _ }
+
   (inbox, receipt) = log_file.add(log, _ => messages) catch e {
     // A live feed can't be read again, so this may be the only chance to show its hazards.
-    for line in display.unsaved_hazards(messages) { io.print_error("sitrep: {line}") }
+    show_unsaved_hazards(messages)
     fail e
   }
 
