@@ -45,6 +45,7 @@ SPEC.md is a short brief. Each of these has a working answer, which the owner ma
   air or in a log.
 - On a live feed, `receive` gathers lines for a tenth of a second before it shows them.
 - If `receive` can't save what it has read, it shows those messages' hazards on standard error, marked
-  MAY NOT BE SAVED, and exits with 2.
+  MAY NOT BE SAVED, and exits with 2. If another command has the log for more than a second, it shows
+  them in the same way, and goes on waiting.
 - A log with a damaged line is refused. To recover, start a log with a new call sign, and receive
   the old one into it.

@@ -49,13 +49,15 @@ fn with_lines(contents: [u8], messages: [Message]) -> List<u8> {
   extended
 }
 
-// Saves the messages that `choose` returns, all or none, while other runs wait.
+// Saves the messages that `choose` returns, all or none, while other runs wait. Fails with `busy`
+// if its own turn doesn't come within `wait`.
 pub fn add<E>(
   path: Path,
+  wait: Duration,
   choose: readonly fn(Station) -> List<Message> fails E,
 ) -> (Inbox, Receipt) {
   var outcome: (Inbox, Receipt)? = none
-  io.update(path, saved => {
+  io.update(path, wait: wait, saved => {
     // The log gains just the messages on the receipt.
     claim if succeeds {
       saved is some(before)

@@ -83,7 +83,7 @@ fn write(log: Path, site: Name, findings: [Change]) {
   proved require sets_each_field_once(findings)
   claim before io.write_stdout(_) { io.update returned _ }
 
-  (inbox, receipt) = log_file.add(log, station => {
+  (inbox, receipt) = log_file.add(log, forever, station => {
     if station.compose(site, findings) is some(message) { [message] } else { [] }
   })
 
@@ -105,7 +105,7 @@ fn show_unsaved_hazards(messages: [Message]) {
 fn receive_messages(log: Path, messages: [Message]) {
   // It prints the news of what the log has just gained.
   claim if succeeds {
-    any log_file.add(_, _) returned (inbox, receipt) {
+    any log_file.add(_, _, _) returned (inbox, receipt) {
       any display.news(shown, added) returned lines {
         identical(shown, inbox) and added == receipt and print_lines(lines) returned _
       }
@@ -115,10 +115,11 @@ fn receive_messages(log: Path, messages: [Message]) {
   // It never waits long for another command while it has hazards that it hasn't shown.
   claim before io.update(wait: wait) { wait <= 1s or show_unsaved_hazards(messages) returned _ }
 
-  (inbox, receipt) = log_file.add(log, _ => messages) catch e {
+  (inbox, receipt) = log_file.add(log, 1s, _ => messages) catch e {
     // A live feed can't be read again, so this may be the only chance to show its hazards.
     show_unsaved_hazards(messages)
-    fail e
+    if e is not io.Error { reason: :busy, .. } { fail e }
+    log_file.add(log, forever, _ => messages)
   }
 
   repeats = messages.size - receipt.fresh.size
