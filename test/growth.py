@@ -2,6 +2,7 @@
 """Checks that no pattern of counters makes a log far slower than a plain one of the same size."""
 import binascii
 import os
+import random
 import subprocess
 
 SIZE = 60_000
@@ -29,6 +30,14 @@ def chain(ids):
     return [(source, [ids[at - 1]] if at else []) for at, source in enumerate(ids)]
 
 
+def patterns():
+    for teams in (3, 300, SIZE):
+        messages = chain(turns(teams))
+        yield f"{teams} teams, backward", messages[::-1]
+        yield f"{teams} teams, shuffled", random.Random(1).sample(messages, SIZE)
+        yield f"{teams} teams, all held", messages[1:]
+
+
 limit = 10 * seconds_to_decode([(source, []) for source in turns(3)])
-seconds = seconds_to_decode(chain(turns(3))[::-1])
-assert seconds < limit, f"{seconds:.1f} s, against a limit of {limit:.1f} s"
+times = {name: round(seconds_to_decode(messages), 2) for name, messages in patterns()}
+assert max(times.values()) < limit, f"{times}, against a limit of {limit:.1f} s"
