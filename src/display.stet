@@ -33,10 +33,7 @@ fn disagreements(rows: [Row]) -> List<Text> {
 
 // Names the last message of each team's that this one still needs.
 fn waits_for(inbox: Inbox, message: Message) -> Text {
-  var needed = copy message.seen
-  if message.id.previous() is some(previous) { needed.push(previous) }
-
-  "waits for {list_ids(needed.filter(id => not inbox.decoded.has(id)))}"
+  "waits for {list_ids(inbox.decoded.awaited_by(message))}"
 }
 
 fn held_lines(inbox: Inbox) -> List<Text> {

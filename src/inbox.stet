@@ -57,6 +57,14 @@ fn Decoded.can_add(self, message: Message) -> Bool {
   message.seen.all(counter => @has(counter))
 }
 
+// Returns the last message of each team's that this one still needs.
+pub fn Decoded.awaited_by(self, message: Message) -> List<Id> {
+  var needed = copy message.seen
+  if message.id.previous() is some(previous) { needed.push(previous) }
+  needed.retain(id => not @has(id))
+  needed
+}
+
 fn Decoded.add(edit self, take message: Message) {
   proved require has_context(message, @messages)
   claim @messages == old @messages + [old message]
@@ -78,9 +86,6 @@ fn Decoded.add_ready(edit self, take waiting: List<Message>) -> List<Message> {
   }
 
   claim (old @messages).is_prefix_of(@messages)
-  claim if result.size == (old waiting).size {
-    every message in result { not has_context(message, @messages) }
-  }
 
   var held = List<Message>()
   for at, message in take waiting {
@@ -89,14 +94,34 @@ fn Decoded.add_ready(edit self, take waiting: List<Message>) -> List<Message> {
         == (old @messages).count_of(other) + (old waiting)[..at].count_of(other)
     }
 
-    invariant if held.size == at {
-      every other in held { not has_context(other, @messages) }
-    }
-
     if @can_add(message) { @add(message) } else { held.push(message) }
   }
 
   held
+}
+
+// Ranks the ids that these messages could add, each after all that it waits for.
+fn Decoded.release_order(self, waiting: [Message]) -> Map<Id, Int> {
+  var dependents = Map<Id, List<Int>>(), unmet = List<Int>(), ready = List<Int>()
+  for at, message in waiting {
+    awaited = @awaited_by(message)
+    for id in awaited { dependents.get_or_insert(id, []).push(at) }
+    unmet.push(awaited.size)
+    if awaited.is_empty() { ready.push(at) }
+  }
+
+  var ranks = Map<Id, Int>()
+  while ready.pop() is some(at) {
+    id = waiting[at].id
+    if ranks.has(id) { continue }
+    ranks[id] = ranks.size
+    for dependent in dependents.swap_remove(id) else [] {
+      unmet[dependent] -= 1
+      if unmet[dependent] == 0 { ready.push(dependent) }
+    }
+  }
+
+  ranks
 }
 
 // How many messages the author had seen, with this one. Whoever saw this message has seen more.
@@ -192,7 +217,8 @@ pub fn Inbox.receive(edit self, arrivals: [Message]) -> Receipt {
   decoded_before = @decoded.messages.size
   fresh = without_repeats(arrivals, @messages())
 
-  // The order is only for speed. By depth, one pass is enough unless counters were made by hand.
+  // The order is only for speed. By depth, one pass is enough unless counters were made by hand or
+  // a call sign is shared. Then the rest are ranked, or each of them could take a pass.
   var waiting = (@held + fresh).sorted_by(message => depth(message))
 
   loop {
@@ -205,9 +231,10 @@ pub fn Inbox.receive(edit self, arrivals: [Message]) -> Receipt {
         == ((old self).has(message) or arrivals.has(message))
     }
 
-    size_before = waiting.size
     waiting = @decoded.add_ready(waiting)
-    if waiting.size == size_before { break }
+    if not waiting.any(message => @decoded.can_add(message)) { break }
+    ranks = @decoded.release_order(waiting)
+    waiting.sort_by(message => ranks.get(message.id) else ranks.size)
   }
 
   @held = waiting

@@ -81,12 +81,17 @@ fn gaps(team: Name, after: Int, last: Int, present: [Number]) -> List<Span> {
   spans
 }
 
-fn numbers_from(team: Name, messages: [Message]) -> List<Number> {
+fn numbers_by_team(messages: [Message]) -> Map<Name, List<Number>> {
   claim every id: Id {
-    if id.team == team { result.has(id.number) == is_among(id, messages) }
+    (result.get(id.team) is some(numbers) and numbers.has(id.number)) == is_among(id, messages)
   }
 
-  messages.filter(message => message.id.team == team).map(message => message.id.number)
+  var by_team = Map<Name, List<Number>>()
+  for message in messages {
+    by_team.get_or_insert(message.id.team, []).push(message.id.number)
+  }
+
+  by_team
 }
 
 // Returns the messages that held ones depend on, and that haven't arrived.
@@ -100,6 +105,7 @@ pub fn missing(inbox: Inbox) -> List<Span> {
 
   var spans = List<Span>()
   highest = highest_seen(inbox.held)
+  held = numbers_by_team(inbox.held)
   for team, last in highest {
     invariant every id: Id {
       asks_for(spans, id)
@@ -109,7 +115,7 @@ pub fn missing(inbox: Inbox) -> List<Span> {
           and not is_among(id, inbox.held))
     }
 
-    spans.append(gaps(team, inbox.decoded.count(team), last, numbers_from(team, inbox.held)))
+    spans.append(gaps(team, inbox.decoded.count(team), last, held.get(team) else []))
   }
 
   spans.sorted_by(span => (span.team[..], span.first))
