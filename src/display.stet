@@ -90,6 +90,18 @@ fn verdict_line(verdict: Verdict) -> Text {
 }
 
 fn verdict_lines(inbox: Inbox, start: Size) -> List<Text> {
+  claim every position: Size, report: Report {
+    if start <= position < inbox.decoded.messages.size
+        and says(inbox.decoded.messages[position], report) {
+      any verdict: Verdict {
+        verdict.position == position
+          and verdict.report == report
+          and verdict.is_exact(inbox)
+          and result.has(verdict_line(verdict))
+      }
+    }
+  }
+
   verdicts_since(inbox, start, verdict_line).lines
 }
 
@@ -132,9 +144,15 @@ pub fn news(inbox: Inbox, receipt: Receipt) -> List<Text> {
   lines
 }
 
+fn unsaved_line(hazard: Report) -> Text { "{describe(hazard)}: MAY NOT BE SAVED" }
+
 // These messages couldn't be added to the log, so they show what held ones would.
 pub fn unsaved_hazards(messages: [Message]) -> List<Text> {
-  held_hazards(messages).map(hazard => "{describe(hazard)}: MAY NOT BE SAVED")
+  claim every message: Message, hazard: Report {
+    if messages.has(message) and warns_of(message, hazard) { result.has(unsaved_line(hazard)) }
+  }
+
+  held_hazards(messages).map(hazard => unsaved_line(hazard))
 }
 
 // Ends with a request for the messages that already gave these findings.

@@ -10,7 +10,12 @@ const heading = "# sitrep log of "
 
 pub type Unreadable = missing | not_a_log | damaged(line_number: Int)
 
-pub fn create(path: Path, call_sign: Name) { io.save_new(path, "{heading}{call_sign}\n") }
+pub fn create(path: Path, call_sign: Name) {
+  // It never replaces a log.
+  claim never uses files except [io.save_new]
+
+  io.save_new(path, "{heading}{call_sign}\n")
+}
 
 // A damaged line isn't skipped. It could be the station's last message, whose number would be
 // reused.
@@ -56,6 +61,8 @@ pub fn add<E>(
   wait: Duration,
   choose: readonly fn(Station) -> List<Message> fails E,
 ) -> (Inbox, Receipt) {
+  claim never uses files except [io.update]
+
   var outcome: (Inbox, Receipt)? = none
   io.update(path, wait: wait, saved => {
     // The log gains just the messages on the receipt.
@@ -76,7 +83,12 @@ pub fn add<E>(
 
     contents = saved else fail Unreadable.missing
     var station = parse(contents)
-    receipt = station.inbox.receive(choose(station))
+    chosen = choose(station)
+    receipt = station.inbox.receive(chosen)
+
+    // No chosen message is dropped. This is a step, since a claim can't refer to `choose`'s result.
+    prove every message in chosen { station.inbox.has(message) }
+
     extended = with_lines(contents, receipt.fresh)
     outcome = (take station.inbox, receipt)
     extended

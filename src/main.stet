@@ -16,6 +16,9 @@ import ./wire
 // No command changes a file, except by starting a log or adding to one.
 claim never uses files except [files.read, log_file.create, log_file.add]
 
+// The claims about what's printed would miss any other way to print.
+claim never uses Stdout except [io.write_stdout, cli.read, cli.report]
+
 // Writes and decodes rescue teams' radio updates. Each team and coordinator keeps its own log.
 type Command =
   | init(log: cli.File, call_sign: Text)        // start a station's log
@@ -82,6 +85,17 @@ fn Findings.changes(self) -> List<Change> {
 fn write(log: Path, site: Name, findings: [Change]) {
   proved require sets_each_field_once(findings)
   claim before io.write_stdout(_) { io.update returned _ }
+
+  // It prints just the message that it saved, if there is one.
+  claim if succeeds {
+    any log_file.add(_, _, _) returned (_, receipt) {
+      if receipt.fresh.size == 1 {
+        print_messages(receipt.fresh) returned _ and io.write_stdout.calls.size == 1
+      } else {
+        io.write_stdout never called
+      }
+    }
+  }
 
   (inbox, receipt) = log_file.add(log, forever, station => {
     if station.compose(site, findings) is some(message) { [message] } else { [] }

@@ -44,7 +44,7 @@ spec fn is_right(comparison: Comparison, report: Report, inbox: Inbox, position:
     and is_right_word
 }
 
-spec fn Verdict.is_exact(self, inbox: Inbox) -> Bool {
+pub spec fn Verdict.is_exact(self, inbox: Inbox) -> Bool {
   message = inbox.decoded.messages.get(@position) else return false
   says(message, @report) and every comparison: Comparison {
     @comparisons.has(comparison) == is_right(comparison, @report, inbox, @position)
