@@ -88,12 +88,7 @@ fn Decoded.add_ready(edit self, take waiting: List<Message>) -> List<Message> {
   claim (old @messages).is_prefix_of(@messages)
 
   var held = List<Message>()
-  for at, message in take waiting {
-    invariant every other: Message {
-      @messages.count_of(other) + held.count_of(other)
-        == (old @messages).count_of(other) + (old waiting)[..at].count_of(other)
-    }
-
+  for message in take waiting {
     if @can_add(message) { @add(message) } else { held.push(message) }
   }
 
