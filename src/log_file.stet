@@ -86,8 +86,9 @@ pub fn add<E>(
     chosen = choose(station)
     receipt = station.inbox.receive(chosen)
 
-    // No chosen message is dropped. This is a step, since a claim can't refer to `choose`'s result.
-    prove every message in chosen { station.inbox.has(message) }
+    // The log gains just what was chosen. This is a step, since a claim can't refer to `chosen`.
+    prove (every message in chosen { station.inbox.has(message) })
+      and every message in receipt.fresh { chosen.has(message) }
 
     extended = with_lines(contents, receipt.fresh)
     outcome = (take station.inbox, receipt)
