@@ -8,10 +8,21 @@ SPEC.md is a short brief. Each of these has a working answer, which the owner ma
 - **What if two different messages have the same number,** because two radios share a call sign or
   a team lost its log? Keeping the first would make arrival order matter, so both are kept. Nobody
   can tell which one a counter means, so from then on no value from that call sign is replaced, and
-  its disagreements can't be settled by radio. Until a station has both messages, it can't notice.
+  its disagreements can't be settled by radio. Until a station has both messages, it can't notice,
+  and one radio's all-clear can replace the other's hazard, against rule 1. A tag for each log in
+  messages and counters would prevent that, but would change the format.
 - **Is a 16-bit check enough for rule 7?** It keeps messages short, and catches any one character
-  that's mistaken for another. But about one in 65,536 worse garblings has a check that still
-  matches, and is believed if it also reads as a message. A longer check would change the format.
+  that's mistaken for another visible one. But about one in 65,536 other garblings has a check that
+  still matches, and is believed if it also reads as a message. Losing one character can be enough:
+  `BRAVO:2 BLOCK-339 +GAS *6AB2` is still believed if its 9 is dropped or becomes a space. A longer
+  check would change the format.
+- **Should a log be protected as a whole?** Only its messages have checks. If it loses its last
+  lines, or is restored from a copy, it reuses numbers, against rule 6. If the call sign in its
+  heading is changed, it writes as that team. A check on the whole file would catch all but the
+  copy, but would change the format and rule out editing.
+- **Should a team be able to confirm a hazard?** Only changes are sent, so finding gas again sends
+  nothing. An older all-clear that's still on its way then replaces the first report, with no
+  dispute. Always sending present hazards would show one, at the cost of air time.
 - **Which values does the exercise use?** Access is open, limited or blocked. A search is pending,
   underway, suspended or complete. A hazard has any name, and is present or cleared.
 
@@ -45,7 +56,8 @@ SPEC.md is a short brief. Each of these has a working answer, which the owner ma
   air or in a log.
 - On a live feed, `receive` gathers lines for a tenth of a second before it shows them.
 - If `receive` can't save what it has read, it shows those messages' hazards on standard error, marked
-  MAY NOT BE SAVED, and exits with 2. If another command has the log for more than a second, it shows
-  them in the same way, and goes on waiting.
-- A log with a damaged line is refused. To recover, start a log with a new call sign, and receive
+  MAY NOT BE SAVED, and exits with 2. If another command has the log for more than a second, it
+  shows them in the same way, and goes on waiting.
+- If `receive` saves messages and then loses its output, they count as repeats. `board` shows them.
+- A log with a damaged message is refused. To recover, start a log with a new call sign, and receive
   the old one into it.

@@ -87,26 +87,29 @@ These are proved for any set of parsed messages, in calls that return:
 - **`write`.** A new message has each finding that's a change, as NOTES.md defines it, and no other
   field. Its counters cover exactly what its station has decoded, and no message in the log has its
   number. It's refused only if the call sign is shared, or one of the station's own messages is
-  missing or held. Nothing is printed until the log has been updated.
+  missing or held. Nothing is printed until the log has been updated, and then just that message.
 - **Requests.** A request has exactly the messages that held ones had seen and that haven't arrived.
   `resend`'s answer has each message that was asked for and that the log has, once, and no other.
-- **The log.** An update keeps all that the file had, and adds a line for each message that the
-  station has gained, and for no other. A message that's written or parsed has at least one field,
-  none twice, and at most one counter for each other team, as its spelling needs.
+- **The log.** `init` never replaces one. An update keeps all that the file had, and adds a line for
+  each new message that it's given, and for no other. A message that's written or parsed has at
+  least one field, none twice, and at most one counter for each other team, as its spelling needs.
 
 The proofs stop at text and at the disk. These are only tested:
 - Spelling and parsing messages and requests, and so that a log reads back. Generated messages have
   any names, fields and counters.
 - Refusing a garbled message. Its check is compared at run time, on the air and in the log. Tests
-  try single wrong characters and lines that are cut short. Of worse garbling, about one line in
-  65,536 has a check that still matches.
+  try single wrong characters and lines that are cut short, and that no wrong byte loses a message
+  silently. Of other garbling, even a lost character, about one line in 65,536 has a check that
+  still matches.
 - Turning rows and verdicts into words, sorting and laying them out, and the lines that say what a
   held message waits for.
 - That each command passes on the right options and input, and that its answer reaches the screen.
   For this and the wording, random exercises compare every character that the commands print and
   save with a model that has no counters. Shared call signs aren't in the model. Their text is
   tested by examples, and for not depending on arrival order.
-- That a hazard is shown at once on a live feed, and even if the log can't be saved.
+- That a hazard is shown at once on a live feed, and even if the log is busy or can't be saved.
+- That `write` says what to resend if its output is lost, or it's run again.
 - The log's contents, with two commands at once, a kill, a power cut or a failing disk.
 - Size. Each command reads the whole log. For 100,000 messages, that takes a second or two and
-  about 350 MB.
+  about 350 MB. But thousands of reports on one field, if they're held or from a shared call sign,
+  make the output grow as their square, and a request with thousands of gaps takes seconds more.
