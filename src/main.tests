@@ -51,6 +51,44 @@ test "write numbers its messages, and sends only what has changed" with scenario
   })
 }
 
+test "a hazard that's found again disputes an all-clear that was on its way" with scenarios {
+  with_logs(() => {
+    write_file("c", "# sitrep log of CHARLIE\nALPHA:1 MILL +GAS *FED4\n")
+    found = run_command("write c mill --hazard gas --search suspended")
+    expect found == CommandResult { stdout: "CHARLIE:1 MILL +GAS S=SUSPENDED SEEN ALPHA:1 *9920\n" }
+
+    all_clear = "BRAVO:1 MILL -GAS SEEN ALPHA:1 *AFD2\n"
+    expect run_command("receive c", all_clear) == CommandResult {
+      stdout: "BRAVO:1 MILL hazard GAS cleared: DISAGREES with present (CHARLIE:1)\n",
+    }
+
+    _ = run_command("receive hq", "ALPHA:1 MILL +GAS *FED4\n{all_clear}{found.stdout}")
+    expect run_command("board hq").stdout.starts_with("""
+      SITES
+        MILL  hazard GAS  cleared    BRAVO:1    DISPUTED
+        MILL  hazard GAS  present    CHARLIE:1  DISPUTED
+        MILL  search      suspended  CHARLIE:1
+
+      DISAGREEMENTS
+      """)
+  })
+}
+
+test "write repeats a team's own hazard, but not its access or its all-clear" with scenarios {
+  with_logs(() => {
+    write_file("a", "# sitrep log of ALPHA\nALPHA:1 MILL A=BLOCKED -FIRE +GAS *24C0\n")
+    expect run_command("write a mill --access blocked --clear fire --hazard gas")
+      == CommandResult { stdout: "ALPHA:2 MILL +GAS *862E\n" }
+    expect run_command("write a mill --access blocked --clear fire") == refused(
+      0,
+      "nothing to send, since the board already shows that for MILL. "
+        + "If it wasn't heard, resend ALPHA:1",
+    )
+    expect run_command("write a mill --hazard gas")
+      == CommandResult { stdout: "ALPHA:3 MILL +GAS *5E67\n" }
+  })
+}
+
 test "a mistake on the command line writes nothing" with scenarios {
   with_logs(() => {
     expect run_command("write a mill") == refused(2, "give --access, --search, --hazard or --clear")
