@@ -6,7 +6,7 @@ import ./message { Change, Id, Message, Name, same_field }
 // The reports that give one value for one topic, such as `blocked (ALPHA:1, BRAVO:2)`.
 pub data Side { site: Name, change: Change, sources: List<Id> }
 
-spec fn Side.lists(self, report: Report) -> Bool {
+pub spec fn Side.lists(self, report: Report) -> Bool {
   report.site == @site and report.change == @change and @sources.has(report.source)
 }
 

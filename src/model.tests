@@ -81,6 +81,7 @@ pub fn View.needs(self, at: Int) -> Bool {
 }
 
 fn View.is_change(self, site: Site, finding: Finding) -> Bool {
+  if finding.value == "present" { return true }
   standing = on_field(@standing(), site, finding.field)
   held = on_field(@entries(@held.keys()), site, finding.field)
   standing.is_empty() or (standing + held).any(entry => entry.finding != finding)

@@ -1,6 +1,7 @@
 // A team or a coordinator, and the messages that it writes.
-import ./board { Board, Report, Topic, stands }
+import ./board { Board, Report, Topic, follows_up, stands }
 import ./inbox { Inbox, is_among }
+import ./listing { site_rows }
 import ./message { Change, Id, Message, Name, same_field, sets_each_field_once }
 
 pub data Station { call_sign: Name, inbox: Inbox }
@@ -73,6 +74,13 @@ pub fn Station.compose(self, site: Name, findings: [Change]) -> Message? {
     not is_among(message.id, @inbox.decoded.messages) and not is_among(message.id, @inbox.held)
   }
 
+  // Every hazard that's found is in the message, whatever the station already has.
+  claim if succeeds {
+    every change in findings {
+      if change is :hazard(_, :present) { result is some(message) and message.changes.has(change) }
+    }
+  }
+
   // A finding is left out only if the board already shows it.
   claim if succeeds {
     every change in findings {
@@ -114,4 +122,22 @@ pub fn Station.compose(self, site: Name, findings: [Change]) -> Message? {
   changes = findings.filter(change => is_news(board, @inbox.held, site, change))
   if changes.is_empty() { return none }
   Message(id, site, changes, @inbox.decoded.counters(@call_sign))
+}
+
+// A hazard that a team finds has a row, under its new message, on every board that has that
+// message, unless someone who had seen that very message has reported on the hazard since.
+pub proof fn found_hazards_stay(
+  author: Station,
+  findings: [Change],
+  hazard: Report,
+  reader: Inbox,
+) {
+  require sets_each_field_once(findings)
+  require findings.has(hazard.change), hazard.change is :hazard(_, :present)
+  require not author.inbox.is_shared(author.call_sign), not author.is_behind_itself()
+  claim author.compose(hazard.site, findings) is some(message)
+    and if message.id == hazard.source and reader.has(message) {
+      (any row in site_rows(reader) { row.side.lists(hazard) })
+        or any later in reader.decoded.messages { follows_up(later, hazard) }
+    }
 }
