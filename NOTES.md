@@ -20,9 +20,6 @@ SPEC.md is a short brief. Each of these has a working answer, which the owner ma
   lines, or is restored from a copy, it reuses numbers, against rule 6. If the call sign in its
   heading is changed, it writes as that team. A check on the whole file would catch all but the
   copy, but would change the format and rule out editing.
-- **Should a team be able to confirm a hazard?** Only changes are sent, so finding gas again sends
-  nothing. An older all-clear that's still on its way then replaces the first report, with no
-  dispute. Always sending present hazards would show one, at the cost of air time.
 - **Which values does the exercise use?** Access is open, limited or blocked. A search is pending,
   underway, suspended or complete. A hazard has any name, and is present or cleared.
 
@@ -35,6 +32,8 @@ SPEC.md is a short brief. Each of these has a working answer, which the owner ma
 5. My request names every missing message that a held one depends on, and nothing else.
 6. My message says exactly which reports I had decoded, and never reuses one of my numbers.
 7. A garbled message never reaches my board.
+8. Every hazard that I report is in my message, and only someone who had seen that message can clear
+   my report.
 
 ## Other rules
 - Call signs, sites and hazards use A to Z, digits and hyphens, and can't begin with a hyphen. Case
@@ -43,8 +42,9 @@ SPEC.md is a short brief. Each of these has a working answer, which the owner ma
 - A held message shows only its present hazards. Its all-clears and other fields wait.
 - Teams that give the same value without hearing each other aren't in dispute. Each of their reports
   stands until someone who had seen it replaces it.
-- `write` leaves out a field if its value is the only one that stands and no held message differs.
-  If that leaves nothing, it says so on standard error, uses no number and exits with 0.
+- `write` leaves out access, search or an all-clear if its value is the only one that stands and no
+  held message differs. If that leaves nothing, it says so on standard error, uses no number and
+  exits with 0.
 - If `write` has nothing to send, or its output is lost, it names the messages that `resend` would
   repeat. It never repeats one itself.
 - `write` is refused if the log knows that its call sign is shared, or that one of its own messages

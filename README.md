@@ -59,6 +59,9 @@ HQ:1 SCHOOL A=BLOCKED SEEN ALPHA:1 BRAVO:1 CHARLIE:1 *F1FD
 | `request LOG` | Prints just the request, such as `NEED ALPHA:2-4,7 BRAVO:1`, if there is one. |
 | `resend LOG REQUEST` | Prints those messages, if the log has them. `ALPHA:5-` means all from 5 on. |
 
+A fresh finding of a hazard counts as a change. So `write` sends every `--hazard`, under a new
+number, even if the board already shows it.
+
 The exit code is 1 if a line was left out, a write was refused or there was nothing to resend, 2 for
 a mistake in the command or trouble with a file, and 3 if output was lost.
 
@@ -84,10 +87,12 @@ These are proved for any set of parsed messages, in calls that return:
   then. It corrects or confirms those that it replaces, and disagrees or agrees with the others. So
   a value that's called corrected is off the board, and a different one that stays was called a
   disagreement.
-- **`write`.** A new message has each finding that's a change, as NOTES.md defines it, and no other
-  field. Its counters cover exactly what its station has decoded, and no message in the log has its
-  number. It's refused only if the call sign is shared, or one of the station's own messages is
-  missing or held. Nothing is printed until the log has been updated, and then just that message.
+- **`write`.** A new message has every hazard that was found, each other finding that's a change, as
+  NOTES.md defines it, and no other field. Those hazards have rows on every board that has the
+  message, until someone who had seen that very message reports on them. Its counters cover exactly
+  what its station has decoded, and no message in the log has its number. It's refused only if the
+  call sign is shared, or one of the station's own messages is missing or held. Nothing is printed
+  until the log has been updated, and then just that message.
 - **Requests.** A request has exactly the messages that held ones had seen and that haven't arrived.
   `resend`'s answer has each message that was asked for and that the log has, once, and no other.
 - **The log.** `init` never replaces one. An update keeps all that the file had, and adds a line for

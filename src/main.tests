@@ -154,11 +154,25 @@ test "a message whose output was lost keeps its number" with scenarios {
 
 test "a write whose output was lost says what to resend, and so does its retry" with scenarios {
   with_logs(() => {
-    process = start_command("write a mill --hazard gas")
+    process = start_command("write a mill --access blocked")
     process.close_output()
     expect process.wait_for_exit(1m) == 3
-    expect run_command("write a mill --hazard gas").stderr.contains("resend A:1\n")
+    expect run_command("write a mill --access blocked").stderr.contains("resend A:1\n")
     expect process.stderr().contains("resend A:1\n")
+  })
+}
+
+test "the retry of a lost write sends its hazard, which gets the rest requested" with scenarios {
+  with_logs(() => {
+    process = start_command("write a mill --access blocked --hazard gas")
+    process.close_output()
+    expect process.wait_for_exit(1m) == 3
+    expect process.stderr().contains("resend A:1\n")
+
+    retry = run_command("write a mill --access blocked --hazard gas")
+    expect retry == CommandResult { stdout: lines(["A:2 MILL +GAS"]) }
+    expect run_command("receive hq", retry.stdout).stdout
+      .ends_with("A:2 MILL hazard GAS present: AWAITING CONTEXT\nNEED A:1\n")
   })
 }
 

@@ -59,7 +59,8 @@ fn is_news(board: Board, held: [Message], site: Name, change: Change) -> Bool {
   })
 }
 
-// Returns the station's next message, with only the fields that are news, or none if none is.
+// Returns the station's next message, or none if there's nothing to send. A hazard is sent even if
+// it isn't news, or an all-clear that's still on its way would replace it with no dispute.
 pub fn Station.compose(self, site: Name, findings: [Change]) -> Message? {
   proved require sets_each_field_once(findings)
 
@@ -91,11 +92,13 @@ pub fn Station.compose(self, site: Name, findings: [Change]) -> Message? {
     }
   }
 
-  // It has each finding that's a change, and nothing else. If there's none, there's no message.
+  // It has each hazard and each other finding that's a change, and nothing else. If there's none,
+  // there's no message.
   claim if succeeds {
     every change: Change {
       (result is some(message) and message.changes.has(change))
-        == (findings.has(change) and not is_unchanged(@inbox, site, change))
+        == (findings.has(change)
+          and (change is :hazard(_, :present) or not is_unchanged(@inbox, site, change)))
     }
   }
 
@@ -119,7 +122,10 @@ pub fn Station.compose(self, site: Name, findings: [Change]) -> Message? {
   }
 
   board = Board.of(@inbox)
-  changes = findings.filter(change => is_news(board, @inbox.held, site, change))
+  changes = findings.filter(change => {
+    change is :hazard(_, :present) or is_news(board, @inbox.held, site, change)
+  })
+
   if changes.is_empty() { return none }
   Message(id, site, changes, @inbox.decoded.counters(@call_sign))
 }

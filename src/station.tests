@@ -12,9 +12,14 @@ test "the counters cover what's decoded, and not what's held" {
   expect sent(bodies, "A=OPEN") == sample("A:2 X A=OPEN SEEN B:2 C:1")
 }
 
-test "only changed fields are sent" {
+test "access, search and all-clears are sent only if they've changed" {
   expect sent(["B:1 X A=OPEN +GAS"], "A=OPEN -GAS") == sample("A:1 X -GAS SEEN B:1")
-  expect sent(["B:1 X A=OPEN +GAS"], "A=OPEN +GAS") is none
+  expect sent(["B:1 X A=OPEN -GAS S=PENDING"], "A=OPEN -GAS S=PENDING") is none
+}
+
+test "a hazard is sent again, whoever reported it" {
+  expect sent(["B:1 X A=OPEN +GAS"], "A=OPEN +GAS") == sample("A:1 X +GAS SEEN B:1")
+  expect sent(["A:1 X +FIRE +GAS"], "+FIRE +GAS") == sample("A:2 X +FIRE +GAS")
 }
 
 test "taking one side of a dispute is a change" {
@@ -25,13 +30,18 @@ test "a hazard is sent again if a held message is about to clear it" {
   expect sent(["B:1 X +GAS", "B:3 X -GAS"], "+GAS") == sample("A:1 X +GAS SEEN B:1")
 }
 
+test "an all-clear is sent again if a held message differs" {
+  expect sent(["B:1 X -GAS", "B:3 X +GAS"], "-GAS") == sample("A:1 X -GAS SEEN B:1")
+}
+
 test "a held message about another site or field, or that agrees, doesn't make a value news" {
-  held = each("B:3 Y -GAS", "B:3 X -FIRE A=OPEN", "B:3 X +GAS")
-  expect sent(["B:1 X +GAS", held], "+GAS") is none
+  held = each("B:3 Y +GAS", "B:3 X +FIRE A=OPEN", "B:3 X -GAS")
+  expect sent(["B:1 X -GAS", held], "-GAS") is none
 }
 
 test "a value that only a held message gives is still news" {
-  expect sent(["B:2 X +GAS"], "+GAS") == sample("A:1 X +GAS")
+  field = each("+GAS", "-GAS")
+  expect sent(["B:2 X {field}"], field) == sample("A:1 X {field}")
 }
 
 test "another team's shared call sign or missing messages don't stop a write" {
