@@ -367,6 +367,22 @@ test "a hazard is shown even if the log can't save it" with scenarios {
   })
 }
 
+test "a saved hazard is shown even if the output is lost, and is then a repeat" with scenarios {
+  with_logs(() => {
+    heard = "ALPHA:1 MILL +GAS *FED4\n"
+    process = start_command("receive hq", piped_input: heard)
+    process.close_output()
+    expect process.wait_for_exit(1m) == 3
+    expect process.stderr().starts_with(
+      "sitrep: ALPHA:1 MILL hazard GAS present: SAVED BUT NOT SHOWN\n"
+        + "sitrep: the messages are saved, and board shows them\n"
+        + "sitrep: output was lost"
+    )
+    expect run_command("receive hq", heard) == CommandResult { stdout: "ignored 1 repeat\n" }
+    expect run_command("board hq").stdout.contains("  MILL  hazard GAS  present  ALPHA:1\n")
+  })
+}
+
 test "a hazard is shown while another command is stuck, and saved afterward" with scenarios {
   with_logs(() => {
     operation = each(1..=30)
