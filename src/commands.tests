@@ -1,9 +1,9 @@
 // Runs an exercise by commands, and checks what each prints and saves against the model. So every
 // step depends on what the logs have kept.
 import random
-import server/scenarios { CommandResult, read_file, run_command }
+import server/scenarios { CommandResult, read_file, run_command, start_command }
 import ./model { Finding, Sent, Site, View, random_findings }
-import ./model_text { board_text, expect_news, message_body, nothing_to_send, request_lines }
+import ./model_text { board_text, expect_news, lost_news, message_body, nothing_to_send, request_lines }
 import ./samples
 
 // Each log is named after its team.
@@ -51,6 +51,16 @@ fn Exercise.receive(edit self, team: Str, batch: [Int]) {
   expect_news(lines, View(@sent, earlier), @view(team), batch)
 }
 
+fn Exercise.receive_unseen(edit self, team: Str, batch: [Int]) {
+  process = start_command("receive {team}", piped_input: @transcript(team, batch))
+  process.close_output()
+  expect process.wait_for_exit(1m) == 3
+
+  saved = Set.of(batch).difference(@arrived[team]).keys()
+  @arrived[team].extend(batch)
+  expect process.stderr() == lost_news(@view(team), saved)
+}
+
 // One team asks for what it needs, and another answers with what it has.
 fn Exercise.ask(edit self, team: Str, helper: Str) {
   request = request_lines(@view(team))
@@ -72,16 +82,22 @@ fn Exercise.ask(edit self, team: Str, helper: Str) {
   @receive(team, answer)
 }
 
+fn Exercise.random_batch(self, edit rng: random.Rng) -> List<Int> {
+  List.filled_by(1 + rng.below(3), _ => rng.below(@sent.size))
+}
+
 pub fn check_exercise(seed: u64) {
   var rng = random.new(seed)
   var exercise = Exercise { arrived: Map.of(teams, team => (team, Set<Int>())) }
   for team in teams { expect run_command("init {team} {team}") == CommandResult {} }
-  for _ in 0..30 {
-    (team, step) = (teams[rng.below(teams.size)], rng.below(5))
+  for _ in 0..36 {
+    (team, step) = (teams[rng.below(teams.size)], rng.below(6))
     if exercise.sent.is_empty() or step < 2 {
       exercise.write(team, Site.all[rng.below(Site.all.size)], random_findings(edit rng))
     } else if step < 4 {
-      exercise.receive(team, List.filled_by(1 + rng.below(3), _ => rng.below(exercise.sent.size)))
+      exercise.receive(team, exercise.random_batch(edit rng))
+    } else if step == 4 {
+      exercise.receive_unseen(team, exercise.random_batch(edit rng))
     } else {
       exercise.ask(team, teams[rng.below(teams.size)])
     }

@@ -383,6 +383,20 @@ test "a saved hazard is shown even if the output is lost, and is then a repeat" 
   })
 }
 
+test "whatever fails, receive doesn't exit with a hazard saved and never shown" with scenarios {
+  with_logs(() => {
+    // The repeat gets a line of its own, so output can also be lost partway.
+    heard = lines(["B:1 MILL +GAS", "B:1 MILL +GAS", "B:3 MILL +FIRE"])
+    outcome = simulate(() => run_command("receive hq", heard))
+    was_killed = outcome.exit_code == 137
+    if was_killed or read_file("hq") == "# sitrep log of HQ\n" { return }
+
+    shown = outcome.stdout + outcome.stderr
+    expect shown.contains("B:1 MILL hazard GAS present")
+    expect shown.contains("B:3 MILL hazard FIRE present")
+  })
+}
+
 test "a hazard is shown while another command is stuck, and saved afterward" with scenarios {
   with_logs(() => {
     operation = each(1..=30)

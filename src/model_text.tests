@@ -127,6 +127,17 @@ fn describe(view: View, entry: Entry) -> Text {
   "{heading(view, entry.at)} {entry.finding.field} {entry.finding.value}"
 }
 
+// Returns receive's standard error, when it has saved these messages and finds its output closed.
+pub fn lost_news(view: View, saved: [Int]) -> Text {
+  var text = ""
+  for hazard in view.entries(saved).filter(entry => entry.finding.value == "present") {
+    text.add("sitrep: {describe(view, hazard)}: SAVED BUT NOT SHOWN\n")
+  }
+
+  if not saved.is_empty() { text.add("sitrep: the messages are saved, and board shows them\n") }
+  text + "sitrep: output was lost, but the log is intact: standard output: it's closed\n"
+}
+
 // The view is from just before the entry's message is decoded.
 fn verdict(view: View, entry: Entry) -> Text {
   standing = on_field(view.standing(), entry.site, entry.finding.field)
