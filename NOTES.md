@@ -34,6 +34,7 @@ SPEC.md is a short brief. Each of these has a working answer, which the owner ma
 7. A garbled message never reaches my board.
 8. Every hazard that I report is in my message, and only someone who had seen that message can clear
    my report.
+9. I see each hazard that `receive` has just saved, even if its output is lost.
 
 ## Other rules
 - Call signs, sites and hazards use A to Z, digits and hyphens, and can't begin with a hyphen. Case
@@ -58,6 +59,9 @@ SPEC.md is a short brief. Each of these has a working answer, which the owner ma
 - If `receive` can't save what it has read, it shows those messages' hazards on standard error, marked
   MAY NOT BE SAVED, and exits with 2. If another command has the log for more than a second, it
   shows them in the same way, and goes on waiting.
-- If `receive` saves messages and then loses its output, they count as repeats. `board` shows them.
+- If `receive` saves messages and then loses its output, it shows their hazards on standard error,
+  marked SAVED BUT NOT SHOWN, even one that has since been cleared. It says there that the messages
+  are saved and that `board` shows them, and exits with 3. A retry counts them as repeats. If it had
+  only repeats, it says just that its output was lost.
 - A log with a damaged message is refused. To recover, start a log with a new call sign, and receive
   the old one into it.

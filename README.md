@@ -71,7 +71,7 @@ CRC-16/CCITT-FALSE of the words before it, in capitals and with single spaces. I
 doesn't stop forgery.
 
 ## What's proved and what's tested
-These are proved for any set of parsed messages, in calls that return:
+These are proved for any set of parsed messages, in calls that end without a crash:
 - **The board.** A decoded report stands unless a decoded message that had seen it sets the same
   field of the same site. Reports from a call sign that two logs are known to share always stand
   (see NOTES.md). "Had seen" and "the same field" are stated apart from the code, which is proved
@@ -86,7 +86,8 @@ These are proved for any set of parsed messages, in calls that return:
   that has just been held. A report is compared with exactly those that stood on its field until
   then. It corrects or confirms those that it replaces, and disagrees or agrees with the others. So
   a value that's called corrected is off the board, and a different one that stays was called a
-  disagreement.
+  disagreement. If it has saved messages and fails to print their news, it writes a line to
+  standard error for each of their hazards.
 - **`write`.** A new message has every hazard that was found, each other finding that's a change, as
   NOTES.md defines it, and no other field. Those hazards have rows on every board that has the
   message, until someone who had seen that very message reports on them. Its counters cover exactly
@@ -113,6 +114,7 @@ The proofs stop at text and at the disk. These are only tested:
   save with a model that has no counters. Shared call signs aren't in the model. Their text is
   tested by examples, and for not depending on arrival order.
 - That a hazard is shown at once on a live feed, and even if the log is busy or can't be saved.
+- That `receive` notices lost output, and then says that the messages are saved.
 - That `write` says what to resend if its output is lost, or it's run again.
 - The log's contents, with two commands at once, a kill, a power cut or a failing disk.
 - Size. Each command reads the whole log. For 100,000 messages, that takes a second or two and

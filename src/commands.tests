@@ -3,7 +3,9 @@
 import random
 import server/scenarios { CommandResult, read_file, run_command, start_command }
 import ./model { Finding, Sent, Site, View, random_findings }
-import ./model_text { board_text, expect_news, lost_news, message_body, nothing_to_send, request_lines }
+import ./model_text {
+  board_text, expect_news, lost_news, message_body, nothing_to_send, request_lines,
+}
 import ./samples
 
 // Each log is named after its team.

@@ -155,6 +155,19 @@ pub fn unsaved_hazards(messages: [Message]) -> List<Text> {
   held_hazards(messages).map(hazard => unsaved_line(hazard))
 }
 
+fn unshown_line(hazard: Report) -> Text { "{describe(hazard)}: SAVED BUT NOT SHOWN" }
+
+// These messages have just been added to the log, but their news couldn't be printed.
+pub fn lost_news(saved: [Message]) -> List<Text> {
+  claim every message: Message, hazard: Report {
+    if saved.has(message) and warns_of(message, hazard) { result.has(unshown_line(hazard)) }
+  }
+
+  var lines = held_hazards(saved).map(hazard => unshown_line(hazard))
+  if not saved.is_empty() { lines.push("the messages are saved, and board shows them") }
+  lines
+}
+
 // Ends with a request for the messages that already gave these findings.
 pub fn nothing_to_send(inbox: Inbox, site: Name, findings: [Change]) -> Text {
   board = Board.of(inbox)

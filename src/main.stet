@@ -12,6 +12,7 @@ import ./message {
 import ./request
 import ./station { Refusal }
 import ./wire
+import ./inbox { Inbox, Receipt }
 
 // No command changes a file, except by starting a log or adding to one.
 claim never uses files except [files.read, log_file.create, log_file.add]
@@ -112,8 +113,20 @@ fn write(log: Path, site: Name, findings: [Change]) {
   }
 }
 
-fn show_unsaved_hazards(messages: [Message]) {
-  for line in display.unsaved_hazards(messages) { io.print_error("sitrep: {line}") }
+fn warn(lines: [Text]) {
+  claim every line in lines { io.print_error("sitrep: {line}") called }
+
+  for line in lines { io.print_error("sitrep: {line}") }
+}
+
+fn show_unsaved_hazards(messages: [Message]) { warn(display.unsaved_hazards(messages)) }
+
+fn print_news(inbox: Inbox, receipt: Receipt, repeats: Int) {
+  if repeats > 0 {
+    print_lines(["ignored {repeats.with_noun("repeat", "repeats")}"])
+  }
+
+  print_lines(display.news(inbox, receipt))
 }
 
 fn receive_messages(log: Path, messages: [Message]) {
@@ -126,6 +139,11 @@ fn receive_messages(log: Path, messages: [Message]) {
     }
   }
 
+  // If it fails once the log has gained messages, it warns of just those.
+  claim after log_file.add(_, _, _) returned (_, receipt) {
+    succeeds or warn(display.lost_news(receipt.fresh)) returned _
+  }
+
   // It never waits long for another command while it has hazards that it hasn't shown.
   claim before io.update(wait: wait) { wait <= 1s or show_unsaved_hazards(messages) returned _ }
 
@@ -136,12 +154,11 @@ fn receive_messages(log: Path, messages: [Message]) {
     log_file.add(log, forever, _ => messages)
   }
 
-  repeats = messages.size - receipt.fresh.size
-  if repeats > 0 {
-    print_lines(["ignored {repeats.with_noun("repeat", "repeats")}"])
+  print_news(inbox, receipt, messages.size - receipt.fresh.size) catch e {
+    // A retry would call these messages repeats, and show none of their hazards.
+    warn(display.lost_news(receipt.fresh))
+    fail e
   }
-
-  print_lines(display.news(inbox, receipt))
 }
 
 // Returns the message, or none for a remark or another station's request.

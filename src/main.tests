@@ -391,7 +391,11 @@ test "whatever fails, receive doesn't exit with a hazard saved and never shown" 
     was_killed = outcome.exit_code == 137
     if was_killed or read_file("hq") == "# sitrep log of HQ\n" { return }
 
-    shown = outcome.stdout + outcome.stderr
+    // If standard error fails too, there's nowhere left, so a line that it refused counts as shown.
+    refused_lines = Stderr.write.calls
+      .filter(call => call.result is some(:failed(_)))
+      .map(call => call.args.bytes.utf8_lossy())
+    shown = outcome.stdout + outcome.stderr + refused_lines.join("")
     expect shown.contains("B:1 MILL hazard GAS present")
     expect shown.contains("B:3 MILL hazard FIRE present")
   })

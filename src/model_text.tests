@@ -134,7 +134,10 @@ pub fn lost_news(view: View, saved: [Int]) -> Text {
     text.add("sitrep: {describe(view, hazard)}: SAVED BUT NOT SHOWN\n")
   }
 
-  if not saved.is_empty() { text.add("sitrep: the messages are saved, and board shows them\n") }
+  if not saved.is_empty() {
+    text.add("sitrep: the messages are saved, and board shows them\n")
+  }
+
   text + "sitrep: output was lost, but the log is intact: standard output: it's closed\n"
 }
 
