@@ -33,6 +33,63 @@ test "the board has sites, disagreements, held messages and a request" {
     """
 }
 
+test "a long list of messages doesn't push another row's mark off the screen" {
+  var bodies: List<Text> = ["BRAVO:1 BARN A=OPEN", "CHARLIE:1 BARN A=BLOCKED"]
+  for number in 2..=13 { bodies.push("ALPHA:{number} MILL +GAS") }
+  expect overview(inbox_of(bodies)) == """
+    SITES
+      BARN  access      blocked  CHARLIE:1  DISPUTED
+      BARN  access      open     BRAVO:1    DISPUTED
+      MILL  hazard GAS  present  ALPHA:2, ALPHA:3, ALPHA:4, ALPHA:5, ALPHA:6, ALPHA:7, ALPHA:8, ALPHA:9, ALPHA:10, ALPHA:11, ALPHA:12, ALPHA:13  AWAITING CONTEXT
+
+    DISAGREEMENTS
+      BARN access: blocked (CHARLIE:1) or open (BRAVO:1)
+
+    HELD
+      ALPHA:2 MILL waits for ALPHA:1
+      ALPHA:3 MILL waits for ALPHA:2
+      ALPHA:4 MILL waits for ALPHA:3
+      ALPHA:5 MILL waits for ALPHA:4
+      ALPHA:6 MILL waits for ALPHA:5
+      ALPHA:7 MILL waits for ALPHA:6
+      ALPHA:8 MILL waits for ALPHA:7
+      ALPHA:9 MILL waits for ALPHA:8
+      ALPHA:10 MILL waits for ALPHA:9
+      ALPHA:11 MILL waits for ALPHA:10
+      ALPHA:12 MILL waits for ALPHA:11
+      ALPHA:13 MILL waits for ALPHA:12
+
+    REQUEST
+      NEED ALPHA:1
+
+    """
+}
+
+test "a list of 30 characters widens its column, and one of 31 doesn't" {
+  var bodies: List<Text> = ["BRAVO:1 BARN A=OPEN", "CHARLIE:1 BARN A=BLOCKED"]
+  for team in ["FOXTROT", "JULIET", "WHISKEY"] { bodies.push("{team}:1 MILL +GAS") }
+  for number in 2..=4 { bodies.push("UNIFORM:{number} YARD +GAS") }
+  expect overview(inbox_of(bodies)) == """
+    SITES
+      BARN  access      blocked  CHARLIE:1                       DISPUTED
+      BARN  access      open     BRAVO:1                         DISPUTED
+      MILL  hazard GAS  present  FOXTROT:1, JULIET:1, WHISKEY:1
+      YARD  hazard GAS  present  UNIFORM:2, UNIFORM:3, UNIFORM:4  AWAITING CONTEXT
+
+    DISAGREEMENTS
+      BARN access: blocked (CHARLIE:1) or open (BRAVO:1)
+
+    HELD
+      UNIFORM:2 YARD waits for UNIFORM:1
+      UNIFORM:3 YARD waits for UNIFORM:2
+      UNIFORM:4 YARD waits for UNIFORM:3
+
+    REQUEST
+      NEED UNIFORM:1
+
+    """
+}
+
 test "the board warns of a shared call sign" {
   expect overview(inbox_of(["A:1 X +GAS", "A:1 Y +GAS"])).ends_with(
     "WARNINGS\n  Two logs may share the call sign A, so none of its reports is replaced. "
