@@ -5,7 +5,7 @@ import ./display
 import ./inbox { Inbox }
 import ./message { Change, Id, Message, Name }
 import ./model { Entry, Finding, Sent, Site, View, one_for_each_field, random_findings }
-import ./model_text { board_text, expect_news }
+import ./model_text { board_text, expect_news, message_body }
 import ./request
 import ./samples
 import ./station { Station }
@@ -88,6 +88,24 @@ test "every station agrees with the model, throughout an exercise" (seed: u64) {
     _ = station.inbox.receive(all_sent.filter(message => spans.any(span => span.has(message.id))))
     expect station.inbox.held.is_empty()
   }
+}
+
+test "the board is laid out as the model's is, with lists of messages of any length" (seed: u64) {
+  var rng = random.new(seed), sent = List<Sent>(), arrived = Set<Int>()
+  for letter in "ABCDEF"[..1 + rng.below(6)].chars {
+    team = "{letter}".repeat(1 + rng.below(32))
+    var seen = Set<Int>()
+    for number in 1..=1 + rng.below(4) {
+      (site, findings) = (Site.all[rng.below(Site.all.size)], random_findings(edit rng))
+      at = sent.size
+      sent.push(Sent { team, number, site, findings, seen })
+      seen.add(at)
+      if rng.below(4) > 0 { arrived.add(at) }
+    }
+  }
+
+  view = View(sent, arrived)
+  expect_model(samples.inbox_of(arrived.map(at => message_body(view, at))), view)
 }
 
 // Any message at all, so numbers clash, and counters may go backward or cite each other.

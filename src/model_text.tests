@@ -79,7 +79,13 @@ fn aligned(rows: [List<Text>]) -> List<Text> {
   rows.map(row => {
     var line = ""
     for column, cell in row {
-      width = rows.map(other => other[column].size).max() else panic("there's a row")
+      lists_messages = column == 3
+      var width = cell.size
+      for other in rows {
+        if lists_messages and other[column].size > 30 { continue }
+        width = max(width, other[column].size)
+      }
+
       line.add(cell.pad_end(width + 2))
     }
 
