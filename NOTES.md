@@ -35,6 +35,7 @@ SPEC.md is a short brief. Each of these has a working answer, which the owner ma
 8. Every hazard that I report is in my message, and only someone who had seen that message can clear
    my report.
 9. I see each hazard that `receive` has just saved, even if its output is lost.
+10. The size of my board grows in step with the number of messages, however many are on one field.
 
 ## Other rules
 - Call signs, sites and hazards use A to Z, digits and hyphens, and can't begin with a hyphen. Case
@@ -43,6 +44,8 @@ SPEC.md is a short brief. Each of these has a working answer, which the owner ma
 - A held message shows only its present hazards. Its all-clears and other fields wait.
 - Teams that give the same value without hearing each other aren't in dispute. Each of their reports
   stands until someone who had seen it replaces it.
+- Under SITES, the column of messages is as wide as its longest entry of 30 characters or fewer. A
+  longer entry is printed whole, with two spaces before its mark, and widens no other row.
 - `write` leaves out access, search or an all-clear if its value is the only one that stands and no
   held message differs. If that leaves nothing, it says so on standard error, uses no number and
   exits with 0.

@@ -117,6 +117,8 @@ The proofs stop at text and at the disk. These are only tested:
 - That `receive` notices lost output, and then says that the messages are saved.
 - That `write` says what to resend if its output is lost, or it's run again.
 - The log's contents, with two commands at once, a kill, a power cut or a failing disk.
-- Size. Each command reads the whole log. For 100,000 messages, that takes a second or two and
-  about 350 MB. But thousands of reports on one field, if they're held or from a shared call sign,
-  make the output grow as their square, and a request with thousands of gaps takes seconds more.
+- Size. The board grows in step with the number of messages, however many are on one field. Each
+  command reads the whole log. For 100,000 messages, that takes a second or two and about 350 MB.
+  But if thousands of reports stand on one field, from as many teams or from a shared call sign, the
+  time and `receive`'s news grow as their square. A request with thousands of gaps takes seconds
+  more.

@@ -15,13 +15,20 @@ fn list_sides(sides: [Side], separator: Str) -> Text {
   sides.map(side => "{side.change.value()} ({list_ids(side.sources)})").sorted().join(separator)
 }
 
-fn cells(row: Row) -> List<Text> {
+// A longer list of messages is printed whole, but doesn't widen the other rows.
+const max_sources_width = 30
+
+// The messages and the mark share the last cell, which a table doesn't pad.
+fn cells(row: Row, sources_width: Size) -> List<Text> {
   Side { site, change, sources } = row.side
-  [site, change.field().label(), change.value(), list_ids(sources), row.mark.words]
+  marked_sources = "{list_ids(sources).pad_end(sources_width)}  {row.mark.words}"
+  [site, change.field().label(), change.value(), marked_sources]
 }
 
 fn site_lines(rows: [Row]) -> List<Text> {
-  aligned = unicode.format_table(rows.map(row => cells(row)).sorted(), [])
+  widths = rows.map(row => list_ids(row.side.sources).size)
+  sources_width = widths.filter(width => width <= max_sources_width).max() else 0
+  aligned = unicode.format_table(rows.map(row => cells(row, sources_width)).sorted(), [])
   aligned.lines().map(line => Text(line.trim_end()))
 }
 
