@@ -1,47 +1,36 @@
 # Notes
 
 ## Open questions
-SPEC.md is a short brief. Each of these has a working answer, which the owner may want to change.
-
-- **Has a team "seen" a message that it's still holding?** No. It was shown that message's hazards
-  and nothing else, so its own reports don't replace anything in it.
-- **What if two different messages have the same number,** because two radios share a call sign or
-  a team lost its log? Keeping the first would make arrival order matter, so both are kept. Nobody
-  can tell which one a counter means, so from then on no value from that call sign is replaced, and
-  its disagreements can't be settled by radio. Until a station has both messages, it can't notice,
-  and one radio's all-clear can replace the other's hazard, against rule 1. A tag for each log in
-  messages and counters would prevent that, but would change the format.
-- **Is a 16-bit check enough for rule 7?** It keeps messages short, and catches any one character
-  that's mistaken for another visible one. But about one in 65,536 other garblings has a check that
-  still matches, and is believed if it also reads as a message. Losing one character can be enough:
-  `BRAVO:2 BLOCK-339 +GAS *6AB2` is still believed if its 9 is dropped or becomes a space. A longer
-  check would change the format.
-- **Should a log be protected as a whole?** Only its messages have checks. If it loses its last
-  lines, or is restored from a copy, it reuses numbers, against rule 6. If the call sign in its
-  heading is changed, it writes as that team. A check on the whole file would catch all but the
-  copy, but would change the format and rule out editing.
-- **Which values does the exercise use?** Access is open, limited or blocked. A search is pending,
-  underway, suspended or complete. A hazard has any name, and is present or cleared.
+- **Does rule 9 cover a `receive` that's killed?** It's taken not to. If a signal, a power cut or a
+  lack of memory ends it between saving and printing, only `board` shows those hazards. Showing them
+  before the save would cover that, but would show each one twice.
 
 ## Rules that must always hold
 1. A report leaves my board only when someone who had seen it reports the same field of the same
-   site. Otherwise both stay visible.
+   site. Otherwise both stay visible. This assumes that each log has its own call sign.
 2. The same messages give me the same board, in whatever order and however often they arrive.
 3. A message is held until every report that its author had seen is decoded, and no longer.
 4. I see a hazard as soon as its message arrives, even if that message is held.
 5. My request names every missing message that a held one depends on, and nothing else.
-6. My message says exactly which reports I had decoded, and never reuses one of my numbers.
-7. A garbled message never reaches my board.
+6. My message says exactly which reports I had decoded, and never reuses one of my numbers. This
+   assumes that only this program changes my log.
+7. A line whose check doesn't match never reaches my board.
 8. Every hazard that I report is in my message, and only someone who had seen that message can clear
-   my report.
+   my report. The second part assumes what rules 1 and 6 do.
 9. I see each hazard that `receive` has just saved, even if its output is lost.
 10. The size of my board grows in step with the number of messages, however many are on one field.
 
 ## Other rules
 - Call signs, sites and hazards use A to Z, digits and hyphens, and can't begin with a hyphen. Case
   doesn't matter.
+- Access is open, limited or blocked. A search is pending, underway, suspended or complete. A hazard
+  has any name, and is present or cleared.
 - Each hazard is its own field, so reporting a fire never replaces a gas leak.
 - A held message shows only its present hazards. Its all-clears and other fields wait.
+- A team hasn't seen a message that it's still holding, so its reports replace nothing in it.
+- Two different messages with one number are both kept. From then on, no value from that call sign
+  is replaced. Logs have no tags to tell them apart.
+- A message's check has 16 bits, since air time is short. A log has no check as a whole.
 - Teams that give the same value without hearing each other aren't in dispute. Each of their reports
   stands until someone who had seen it replaces it.
 - Under SITES, the column of messages is as wide as its longest entry of 30 characters or fewer. A

@@ -70,11 +70,32 @@ cleared), the counters and a check. `SEEN ALPHA:3` means Alpha's messages 1 to 3
 CRC-16/CCITT-FALSE of the words before it, in capitals and with single spaces. It catches noise, but
 doesn't stop forgery.
 
+## Limits
+- **Never write from a log that was edited, cut short or restored from a copy.** Start one with a
+  new call sign, and receive the old log into it: `sitrep init new.log alpha-2`, and then
+  `sitrep receive new.log alpha.log`. Each message has a check, but a log as a whole has none. So one
+  that has lost its last lines reuses numbers, and one whose heading was changed writes as another
+  team.
+- **Give each log its own call sign.** Nothing else tells two logs apart. If two different messages
+  have one number, both are kept, and the board warns of it. From then on, no report from that call
+  sign is replaced, so its disagreements can't be settled by radio. Until a station has both
+  messages, it can't notice, and one radio's all-clear can replace the other's hazard.
+- **The check has only 16 bits,** since air time is short. A line whose check doesn't match never
+  reaches the board. But about one garbled line in 65,536 still matches, and is believed if it also
+  reads as a message. One lost character can be enough: `BRAVO:2 BLOCK-339 +GAS *6AB2` is believed
+  without its 9.
+- **A held message doesn't count as seen,** though its hazards are shown. What you write replaces
+  nothing in it, so you can't clear its hazard until it's decoded.
+- **Access and search have only the values above.** A hazard can have any name.
+- **If `receive` loses its output or is killed, read `board`.** A retry counts what was saved as
+  repeats. When output is lost, the hazards that were just saved go to standard error, marked SAVED
+  BUT NOT SHOWN. A run that's killed may not have shown them at all.
+
 ## What's proved and what's tested
 These are proved for any set of parsed messages, in calls that end without a crash:
 - **The board.** A decoded report stands unless a decoded message that had seen it sets the same
   field of the same site. Reports from a call sign that two logs are known to share always stand
-  (see NOTES.md). "Had seen" and "the same field" are stated apart from the code, which is proved
+  (see Limits). "Had seen" and "the same field" are stated apart from the code, which is proved
   to agree.
 - **Its rows.** They list every report that stands and every held hazard, and nothing else. So a
   hazard that has arrived has a row, unless someone who had seen it has reported on it since. A held
