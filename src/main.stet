@@ -5,6 +5,7 @@ import printf
 import system
 import tasks
 import ./display
+import ./inbox { Inbox, Receipt }
 import ./log_file
 import ./message {
   Access, Change, Message, Name, Search, parse_name, repeated_field, sets_each_field_once,
@@ -12,7 +13,6 @@ import ./message {
 import ./request
 import ./station { Refusal }
 import ./wire
-import ./inbox { Inbox, Receipt }
 
 // No command changes a file, except by starting a log or adding to one.
 claim never uses files except [files.read, log_file.create, log_file.add]
