@@ -92,7 +92,7 @@ doesn't stop forgery.
   BUT NOT SHOWN. A run that's killed may not have shown them at all.
 
 ## What's proved and what's tested
-These are proved for any set of parsed messages, in calls that end without a crash:
+These are proved for any set of parsed messages, in calls that return unless a failure is named:
 - **The board.** A decoded report stands unless a decoded message that had seen it sets the same
   field of the same site. Reports from a call sign that two logs are known to share always stand
   (see Limits). "Had seen" and "the same field" are stated apart from the code, which is proved
