@@ -1,24 +1,31 @@
 # Notes
 
 ## Open questions
-- **Does rule 9 cover a `receive` that's killed?** It's taken not to. If a signal, a power cut or a
-  lack of memory ends it between saving and printing, only `board` shows those hazards. Showing them
-  before the save would cover that, but would show each one twice.
+None.
 
 ## Rules that must always hold
 1. A report leaves my board only when someone who had seen it reports the same field of the same
    site. Otherwise both stay visible. This assumes that each log has its own call sign.
-2. The same messages give me the same board, in whatever order and however often they arrive.
+2. The same messages and acks give me the same board and `unheard`, in whatever order and however
+   often they arrive.
 3. A message is held until every report that its author had seen is decoded, and no longer.
 4. I see a hazard as soon as its message arrives, even if that message is held.
-5. My request names every missing message that a held one depends on, and nothing else.
+5. My request names every missing message that a held one depends on or a saved ack counts, and
+   nothing else.
 6. My message says exactly which reports I had decoded, and never reuses one of my numbers. This
    assumes that only this program changes my log.
 7. A line whose check doesn't match never reaches my board.
 8. Every hazard that I report is in my message, and only someone who had seen that message can clear
    my report. The second part assumes what rules 1 and 6 do.
-9. I see each hazard that `receive` has just saved, even if its output is lost.
+9. I see each hazard that `receive` has just saved, even if its output is lost. This doesn't cover a
+   `receive` that's killed.
 10. The size of my board grows in step with the number of messages, however many are on one field.
+    Acks lengthen only its request.
+11. `unheard` lists a station for a hazard exactly when it hasn't acknowledged that message. Nobody
+    can acknowledge for another station.
+12. Once I've received a station's ack and my request is empty, I have every message that it had
+    decoded. This assumes that each log has its own call sign.
+13. An ack never replaces, holds or releases a report.
 
 ## Other rules
 - Call signs, sites and hazards use A to Z, digits and hyphens, and can't begin with a hyphen. Case
@@ -40,11 +47,25 @@
   exits with 0.
 - If `write` has nothing to send, or its output is lost, it names the messages that `resend` would
   repeat. It never repeats one itself.
-- `write` is refused if the log knows that its call sign is shared, or that one of its own messages
-  is missing or held. A team that loses its log should take a new call sign.
-- A lost message is requested only once a later one shows that it exists.
+- `write` and `ack` are refused, in the same words, if the log knows that its call sign is shared, or
+  that one of its own messages is missing or held. A team that loses its log should take a new call
+  sign.
+- A lost message is requested only once a later one or an ack shows that it exists.
+- An ack is never held or resent, and never raises its receiver's counters. One whose sender and
+  counters match a saved one, in any order, is counted among the repeats. Any other is saved and
+  shown, even an older one or the station's own.
+- Of the lines that it reads together, `receive` saves and shows the acks after the messages, in
+  arrival order. Warnings and the request come last.
+- A station has acknowledged all its own messages, those that any of its acks counts, and those that
+  any of its messages, even a held one, had seen. But if the log knows that a call sign is shared,
+  that station has acknowledged nothing, and nobody has acknowledged its messages.
+- `unheard` considers the call signs given, and each sender or counted team in the log, but never
+  the log's own. It sorts hazards by site, name, sender and number, and prints identical lines once.
+- What `unheard` says to resend is the messages for which a station is listed, and all that those
+  had seen, less what it has acknowledged. Where two messages share a number, it follows the
+  counters only of those that report a hazard.
 - `receive` passes over blank lines, remarks and requests. It shows any other line that isn't a
-  message on standard error, and keeps the rest.
+  message or an ack on standard error, and keeps the rest.
 - A remark begins with `#`, and has no check such as `*1A2B`. So `#` can't hide a message, on the
   air or in a log.
 - On a live feed, `receive` gathers lines for a tenth of a second before it shows them.
@@ -54,6 +75,6 @@
 - If `receive` saves messages and then loses its output, it shows their hazards on standard error,
   marked SAVED BUT NOT SHOWN, even one that has since been cleared. It says there that the messages
   are saved and that `board` shows them, and exits with 3. A retry counts them as repeats. If it had
-  only repeats, it says just that its output was lost.
-- A log with a damaged message is refused. To recover, start a log with a new call sign, and receive
-  the old one into it.
+  only repeats or acks, it says just that its output was lost.
+- A log with a damaged message or ack is refused. To recover, start a log with a new call sign, and
+  receive the old one into it.
