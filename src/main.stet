@@ -28,6 +28,7 @@ type Command =
   | board(log: cli.File)                        // show sites, disagreements and what's missing
   | request(log: cli.File)                      // print a request for the missing messages
   | resend(log: cli.File, request: List<Text>)  // print the messages that a request names
+  | ack(log: cli.File)                          // print an ack of the messages that are decoded
 
 Command is cli.Cli
 
@@ -237,6 +238,20 @@ fn resend(log: Path, words: [Text]) -> u8 {
   0
 }
 
+fn acknowledge(log: Path) {
+  // It prints this log's ack and nothing else, and changes no file.
+  claim never uses files except [files.read]
+  claim if succeeds {
+    any log_file.load(path) returned station {
+      path == log
+        and print_lines([wire.encode_ack(station.acknowledge())]) returned _
+        and io.write_stdout.calls.size == 1
+    }
+  }
+
+  print_lines([wire.encode_ack(log_file.load(log).acknowledge())])
+}
+
 fn run(command: Command) -> u8 {
   match command {
     :init(log, call_sign) => log_file.create(log.path(), name_of(call_sign))
@@ -245,6 +260,7 @@ fn run(command: Command) -> u8 {
     :board(log) => print(display.overview(log_file.load(log.path()).inbox))
     :request(log) => print_request(log.path())
     :resend(log, words) => return resend(log.path(), words)
+    :ack(log) => acknowledge(log.path())
   }
 
   0

@@ -103,7 +103,7 @@ test "a mistake on the command line writes nothing" with scenarios {
 
 test "a log that can't be read is left alone" with scenarios {
   with_logs(() => {
-    expect run_command(each("board c", "receive c", "write c mill --access open"))
+    expect run_command(each("board c", "ack c", "receive c", "write c mill --access open"))
       == refused(2, "there's no such log. Start one with init")
     expect read_file("c") is none
 
@@ -321,6 +321,28 @@ test "resend says when it can't answer" with scenarios {
     expect run_command("resend a B:1") == refused(1, "this log has none of those messages")
     expect run_command("resend a B")
       == refused(2, "expected a request such as NEED ALPHA:2-4,7 BRAVO:1")
+  })
+}
+
+test "ack counts what's decoded, uses no number and leaves the log alone" with scenarios {
+  with_logs(() => {
+    expect run_command("ack b") == CommandResult { stdout: lines(["ACK B"]) }
+
+    _ = run_command("write b mill --hazard gas")
+    _ = run_command("receive b", lines(["C:1 X +GAS", "A:1 X +GAS", "A:3 X +GAS", "D:2 X +GAS"]))
+    saved = read_file("b")
+    expect run_command("ack b") == CommandResult { stdout: lines(["ACK B SEEN A:1 B:1 C:1"]) }
+    expect read_file("b") == saved
+    expect run_command("write b mill --clear gas").stdout == lines(["B:2 MILL -GAS SEEN A:1 C:1"])
+  })
+}
+
+test "ack is refused whenever write is" with scenarios {
+  with_logs(() => {
+    trouble = each("A:1 MILL -GAS", "A:3 MILL -GAS", "A:2 X +GAS SEEN B:1", "B:1 X +GAS SEEN A:2")
+    _ = run_command("receive a", lines(["A:1 MILL +GAS", trouble]))
+    outcome = run_command("ack a")
+    expect outcome.exit_code == 1 and outcome == run_command("write a mill --hazard fire")
   })
 }
 

@@ -99,10 +99,14 @@ pub spec fn Message.is_well_formed(self) -> Bool {
   @changes.size > 0 and sets_each_field_once(@changes) and counts_others_once(@seen, @id.team)
 }
 
-pub spec fn counts_others_once(counters: [Id], author: Name) -> Bool {
+pub spec fn counts_each_team_once(counters: [Id]) -> Bool {
   every at, counter in counters {
-    counter.team != author and every earlier in counters[..at] { earlier.team != counter.team }
+    every earlier in counters[..at] { earlier.team != counter.team }
   }
+}
+
+pub spec fn counts_others_once(counters: [Id], author: Name) -> Bool {
+  counts_each_team_once(counters) and every counter in counters { counter.team != author }
 }
 
 pub fn Message.new(id: Id, site: Name, changes: [Change], seen: [Id]) -> Message {

@@ -1,4 +1,5 @@
-// A team or a coordinator, and the messages that it writes.
+// A team or a coordinator, and the messages and acks that it writes.
+import ./ack { Ack, is_counted_by }
 import ./board { Board, Report, Topic, follows_up, stands }
 import ./inbox { Inbox, is_among }
 import ./listing { site_rows }
@@ -37,6 +38,40 @@ pub spec fn Station.is_behind_itself(self) -> Bool {
       and not is_among(id, @inbox.decoded.messages)
       and any message in @inbox.held { message.id == id or message.had_seen(id) }
   }
+}
+
+// Fails if the station can't be sure which of its numbers it has used.
+fn Station.next_id(self) -> Id {
+  id = Id { team: @call_sign, number: @inbox.decoded.count(@call_sign) + 1 }
+  if @inbox.shared_call_signs().has(@call_sign) { fail Refusal.call_sign_shared }
+  if @inbox.held.any(message => message.id.team == @call_sign or message.had_seen(id)) {
+    fail Refusal.own_messages_missing
+  }
+
+  id
+}
+
+pub fn Station.acknowledge(self) -> Ack {
+  // It counts just what's decoded, in the station's own name.
+  claim if succeeds { result.sender == @call_sign and result.is_well_formed() }
+  claim if succeeds {
+    every id: Id {
+      is_counted_by(id, result) == is_among(id, @inbox.decoded.messages)
+    }
+  }
+
+  // It's refused just when a message would be.
+  claim if @inbox.is_shared(@call_sign) {
+    fails :call_sign_shared
+  } else if @is_behind_itself() {
+    fails :own_messages_missing
+  } else {
+    succeeds
+  }
+
+  var counters = @inbox.decoded.counters(@call_sign)
+  if @next_id().previous() is some(own) { counters.push(own) }
+  Ack(@call_sign, counters)
 }
 
 // A value is news unless all that the station has on that topic agrees with it. That includes held
@@ -115,12 +150,7 @@ pub fn Station.compose(self, site: Name, findings: [Change]) -> Message? {
     succeeds
   }
 
-  id = Id { team: @call_sign, number: @inbox.decoded.count(@call_sign) + 1 }
-  if @inbox.shared_call_signs().has(@call_sign) { fail Refusal.call_sign_shared }
-  if @inbox.held.any(message => message.id.team == @call_sign or message.had_seen(id)) {
-    fail Refusal.own_messages_missing
-  }
-
+  id = @next_id()
   board = Board.of(@inbox)
   changes = findings.filter(change => {
     change is :hazard(_, :present) or is_news(board, @inbox.held, site, change)

@@ -3,8 +3,12 @@
 //     BRAVO:2 SCHOOL A=BLOCKED +GAS -FIRE S=UNDERWAY SEEN ALPHA:3 CHARLIE:1 *1A2B
 //
 // That's its id, the site, the changes, the counters if there are any, and a check. Case and extra
-// spaces don't matter, since people copy these down by hand.
+// spaces don't matter, since people copy these down by hand. An ack has its sender in place of
+// the id, the site and the changes:
+//
+//     ACK BRAVO SEEN ALPHA:1 BRAVO:1 *8111
 import crc
+import ./ack { Ack }
 import ./message {
   Access, Change, Id, Message, Name, Number, Search, counts_others_once, parse_name, repeated_field,
   sets_each_field_once,
@@ -35,13 +39,19 @@ fn encode_change(change: Change) -> Text {
   }
 }
 
+fn with_counters_and_check(take body: Text, seen: [Id]) -> Text {
+  if not seen.is_empty() { body.add(" SEEN") }
+  for counter in seen { body.add(" {counter}") }
+  "{body} {check_of(body)}"
+}
+
 pub fn encode(message: Message) -> Text {
   var body = "{message.id} {message.site}"
   for change in message.changes { body.add(" {encode_change(change)}") }
-  if not message.seen.is_empty() { body.add(" SEEN") }
-  for counter in message.seen { body.add(" {counter}") }
-  "{body} {check_of(body)}"
+  with_counters_and_check(body, message.seen)
 }
+
+pub fn encode_ack(ack: Ack) -> Text { with_counters_and_check("ACK {ack.sender}", ack.seen) }
 
 pub fn parse_number(digits: Str) -> Number? { Number.of(try digits.parse_digits(10)) }
 
