@@ -1,5 +1,6 @@
 // What coordinators read. Everything on the board is sorted, so arrival order can't show through.
 import unicode
+import ./ack { Ack }
 import ./board { Board, Report, Topic, held_hazards, says }
 import ./inbox { Inbox, Receipt }
 import ./listing { Row, Side, disputes, sides_of, site_rows }
@@ -138,14 +139,20 @@ fn held_notices(inbox: Inbox, fresh: [Message]) -> List<Text> {
   fresh.filter(message => held.has(message)).flat_map(message => held_notice(inbox, message))
 }
 
+fn ack_line(ack: Ack) -> Text {
+  "{ack.sender} acknowledges {if ack.seen.is_empty() { "nothing" } else { list_ids(ack.seen) }}"
+}
+
 // Returns a line for each report that has just been decoded, for each message that has just been
-// held and its hazards, and for what's still missing.
+// held and its hazards, for each new ack, and for what's still missing.
 pub fn news(inbox: Inbox, receipt: Receipt) -> List<Text> {
   claim verdict_lines(inbox, receipt.decoded_before).is_prefix_of(result)
-  claim every line in held_notices(inbox, receipt.fresh) { result.has(line) }
+  claim every line in held_notices(inbox, receipt.fresh.messages) { result.has(line) }
+  claim every ack in receipt.fresh.acks { result.has(ack_line(ack)) }
 
   var lines = verdict_lines(inbox, receipt.decoded_before)
-  lines.append(held_notices(inbox, receipt.fresh))
+  lines.append(held_notices(inbox, receipt.fresh.messages))
+  lines.append(receipt.fresh.acks.map(ack => ack_line(ack)))
   lines.append(clash_warnings(inbox))
   if request.encode(request.missing(inbox)) is some(line) { lines.push(line) }
   lines

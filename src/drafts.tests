@@ -1,13 +1,14 @@
-// Names and messages of every shape, for tests to generate. Random text is seldom a name.
+// Names, messages and acks of every shape, for tests to generate. Random text is seldom a name.
+import ./ack { Ack }
 import ./message { Access, Change, Id, Message, Name, Number, Presence, Search }
 
 const alphabet = "ABCDEFGHIJKLMNOPQRSTUVWXYZ0123456789-"
 type Character = Int where 0 <= it < 37
 type FirstCharacter = Int where 0 <= it < 36
 
-// Each of these looks like some other part of a message or a request.
-const lookalikes: List<Name> = ["SEEN", "NEED", "A", "S", "OPEN", "0", "1-2", "A-"]
-type Lookalike = Int where 0 <= it < 8
+// Each of these looks like some other part of a message, an ack or a request.
+const lookalikes: List<Name> = ["SEEN", "NEED", "ACK", "A", "S", "OPEN", "0", "1-2", "A-"]
+type Lookalike = Int where 0 <= it < 9
 
 pub type NameDraft = lookalike(Lookalike) | spelled(FirstCharacter, List<Character>)
 
@@ -40,4 +41,12 @@ pub fn MessageDraft.to_message(self) -> Message {
   if @search is some(search) { changes.push(:search(search)) }
   seen = counters.map((team, number) => Id { team, number })
   Message(id, @site.to_name(), changes, seen.filter(counter => counter.team != id.team))
+}
+
+pub data AckDraft { sender: NameDraft, counters: List<(NameDraft, Number)> }
+
+// This can return any well-formed ack.
+pub fn AckDraft.to_ack(self) -> Ack {
+  counters = Map.of(@counters, ((team, number)) => (team.to_name(), number))
+  Ack(@sender.to_name(), counters.map((team, number) => Id { team, number }))
 }

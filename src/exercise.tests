@@ -18,6 +18,11 @@ fn changes_of(findings: [Finding]) -> List<Change> {
   findings.map(finding => samples.sample("A:1 X {finding.word}").changes[0])
 }
 
+fn heard(line: Str) -> Message {
+  :message(message) = wire.parse(line) else panic("not a message")
+  message
+}
+
 fn expect_reports(reports: [Report], entries: [Entry], sent: [Sent]) {
   expect reports.size == entries.size
   expect Set.of(reports.map(report => ("{report.source} {report.site}", report.change)))
@@ -72,7 +77,7 @@ test "every station agrees with the model, throughout an exercise" (seed: u64) {
       batch = List.filled_by(1 + rng.below(3), _ => rng.below(sent.size))
       earlier = copy arrived[team]
       arrived[team].extend(batch)
-      receipt = station.inbox.receive(batch.map(at => wire.parse(on_air[at])))
+      receipt = station.inbox.receive(batch.map(at => heard(on_air[at])))
       news = display.news(station.inbox, receipt)
       expect_news(news, View(sent, earlier), View(sent, arrived[team]), batch)
     }
@@ -81,7 +86,7 @@ test "every station agrees with the model, throughout an exercise" (seed: u64) {
   }
 
   // One request is enough to release everything that's held.
-  all_sent = on_air.map(line => wire.parse(line))
+  all_sent = on_air.map(line => heard(line))
   for edit station in stations {
     expect overview_after_shuffle(station.inbox.messages(), seed) == display.overview(station.inbox)
     spans = request.missing(station.inbox)

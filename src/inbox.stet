@@ -1,5 +1,8 @@
-// Every message that a station has, each either decoded or held for the reports that it depends on.
+// Every message that a station has, each either decoded or held for the reports that it depends on,
+// and every ack.
+import ./ack { Ack }
 import ./message { Id, Message, Name, Number, counts_others_once }
+import ./traffic { Traffic }
 
 pub spec fn is_among(id: Id, messages: [Message]) -> Bool {
   any message in messages { message.id == id }
@@ -124,7 +127,11 @@ fn depth(message: Message) -> i128 {
   i128(message.id.number) + message.seen.sum(counter => i128(counter.number))
 }
 
-pub type Inbox { pub readonly decoded: Decoded, pub readonly held: List<Message> }
+pub type Inbox {
+  pub readonly decoded: Decoded,
+  pub readonly held: List<Message>,
+  pub readonly acks: List<Ack>,
+}
   // Nothing is held longer than it has to be.
   claim every message in @held { not has_context(message, @decoded.messages) }
   claim every message: Message {
@@ -135,7 +142,7 @@ pub spec fn Inbox.has(self, message: Message) -> Bool {
   @decoded.messages.has(message) or @held.has(message)
 }
 
-pub fn Inbox.new() -> Inbox { Inbox { decoded: Decoded {}, held: [] } }
+pub fn Inbox.new() -> Inbox { Inbox { decoded: Decoded {}, held: [], acks: [] } }
 
 pub fn Inbox.messages(self) -> List<Message> { @decoded.messages + @held }
 
@@ -178,21 +185,22 @@ pub fn Inbox.shared_call_signs(self) -> Set<Name> {
   Set.of(@clashes().keys().map(id => id.team))
 }
 
-fn without_repeats(arrivals: [Message], known: [Message]) -> List<Message> {
-  claim every message: Message {
-    result.has(message) == (arrivals.has(message) and not known.has(message))
+fn without_repeats<T: Key + Copy>(arrivals: [T], known: [T]) -> List<T> {
+  claim every item: T {
+    result.has(item) == (arrivals.has(item) and not known.has(item))
   }
 
-  claim every message: Message { result.count_of(message) <= 1 }
+  claim every item: T { result.count_of(item) <= 1 }
 
   Set.of(arrivals).difference(Set.of(known)).keys()
 }
 
-// `fresh` has the arrivals that weren't repeats. `decoded_before` is how many were already decoded.
-pub data Receipt { fresh: List<Message>, decoded_before: Size }
+// `fresh` has the arrivals that weren't repeats. `decoded_before` is how many messages were already
+// decoded.
+pub data Receipt { fresh: Traffic, decoded_before: Size }
 
-// Adds the messages and decodes all that it can.
-pub fn Inbox.receive(edit self, arrivals: [Message]) -> Receipt {
+// Adds the messages and acks, and decodes all that it can.
+pub fn Inbox.receive(edit self, arrivals: [Message], acks: [Ack] = []) -> Receipt {
   // No message is lost or made up.
   claim every message: Message {
     @has(message) == ((old self).has(message) or arrivals.has(message))
@@ -200,21 +208,32 @@ pub fn Inbox.receive(edit self, arrivals: [Message]) -> Receipt {
 
   // The receipt has each message that the inbox gained, once. Those are what the log saves.
   claim every message: Message {
-    result.fresh.has(message) == (arrivals.has(message) and not (old self).has(message))
+    result.fresh.messages.has(message) == (arrivals.has(message) and not (old self).has(message))
   }
 
-  claim every message: Message { result.fresh.count_of(message) <= 1 }
+  claim every message: Message { result.fresh.messages.count_of(message) <= 1 }
+
+  // The same goes for acks.
+  claim every ack: Ack { @acks.has(ack) == ((old @acks).has(ack) or acks.has(ack)) }
+  claim every ack: Ack {
+    result.fresh.acks.has(ack) == (acks.has(ack) and not (old @acks).has(ack))
+  }
+
+  claim every ack: Ack { result.fresh.acks.count_of(ack) <= 1 }
 
   // What was decoded keeps its place, and the receipt says where the newly decoded messages begin.
   claim (old @decoded.messages).is_prefix_of(@decoded.messages)
   claim result.decoded_before == old @decoded.messages.size
 
   decoded_before = @decoded.messages.size
-  fresh = without_repeats(arrivals, @messages())
+  fresh = Traffic {
+    messages: without_repeats(arrivals, @messages()),
+    acks: without_repeats(acks, @acks),
+  }
 
   // The order is only for speed. By depth, one pass is enough unless counters were made by hand or
   // a call sign is shared. Then the rest are ranked, or each of them could take a pass.
-  var waiting = (@held + fresh).sorted_by(message => depth(message))
+  var waiting = (@held + fresh.messages).sorted_by(message => depth(message))
 
   loop {
     invariant every message: Message {
@@ -233,6 +252,7 @@ pub fn Inbox.receive(edit self, arrivals: [Message]) -> Receipt {
   }
 
   @held = waiting
+  @acks.extend(fresh.acks)
   Receipt { fresh, decoded_before }
 }
 

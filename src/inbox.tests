@@ -19,7 +19,7 @@ test "a message waits for all that its counters cover" {
 test "a repeat is dropped, whether the original is decoded or held" {
   var inbox = inbox_of(["A:1 X +GAS", "A:3 X -GAS"])
   receipt = inbox.receive(["A:1 X +GAS", "A:3 X -GAS", "B:1 X +GAS", "B:1 X +GAS"].map(sample))
-  expect ids(receipt.fresh) == "B:1" and ids(inbox.messages()) == "A:1 B:1 A:3"
+  expect ids(receipt.fresh.messages) == "B:1" and ids(inbox.messages()) == "A:1 B:1 A:3"
 }
 
 test "counters that leave out what a cited report had seen still decode" {
@@ -45,6 +45,6 @@ test "different messages with one id are both kept, and noticed even while one i
 test "a receipt tells what has just arrived from what has just been decoded" {
   var inbox = inbox_of(["A:1 X +GAS", "A:3 X -GAS"])
   receipt = inbox.receive(["B:2 X +GAS", "A:2 X +FIRE"].map(sample))
-  expect ids(receipt.fresh) == "B:2 A:2"
+  expect ids(receipt.fresh.messages) == "B:2 A:2"
   expect ids(inbox.decoded.messages[receipt.decoded_before..]) == "A:2 A:3"
 }

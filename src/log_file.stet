@@ -1,9 +1,12 @@
-// A station's log is a text file: a heading with its call sign, and then each message as it's
-// spelled on the air. So a log can be read by eye, or given to another station as a transcript.
+// A station's log is a text file: a heading with its call sign, and then each message and ack as
+// it's spelled on the air. So a log can be read by eye, or given to another station as a
+// transcript.
 import io
+import ./ack { Ack }
 import ./inbox { Inbox, Receipt }
 import ./message { Message, Name, parse_name }
 import ./station { Station }
+import ./traffic { Traffic }
 import ./wire
 
 const heading = "# sitrep log of "
@@ -24,14 +27,14 @@ fn parse(contents: [u8]) -> Station {
   (first_line, _) = text.cut('\n')
   name = first_line.trim().strip_prefix(heading) else fail Unreadable.not_a_log
   call_sign = parse_name(name) else fail Unreadable.not_a_log
-  var messages = List<Message>()
+  var saved = Traffic {}
   for at, line in text.lines() {
     if wire.is_remark(line) { continue }
-    messages.push(wire.parse(line) catch _ { fail Unreadable.damaged(at + 1) })
+    saved.add(wire.parse(line) catch _ { fail Unreadable.damaged(at + 1) })
   }
 
   var inbox = Inbox()
-  _ = inbox.receive(messages)
+  _ = inbox.receive(saved.messages, saved.acks)
   Station { call_sign, inbox }
 }
 
@@ -41,31 +44,35 @@ pub fn load(path: Path) -> Station {
 
 fn line_of(message: Message) -> List<u8> { "{wire.encode(message)}\n".into_bytes() }
 
-fn with_lines(contents: [u8], messages: [Message]) -> List<u8> {
-  // All that was there is kept, and each message gets a line of its own.
+fn line_of_ack(ack: Ack) -> List<u8> { "{wire.encode_ack(ack)}\n".into_bytes() }
+
+fn with_lines(contents: [u8], added: Traffic) -> List<u8> {
+  // All that was there is kept, and each message and ack gets a line of its own.
   claim result
     == contents
       + (if contents.ends_with("\n") { "" } else { "\n" }).bytes
-      + messages.flat_map(message => line_of(message))
+      + added.messages.flat_map(message => line_of(message))
+      + added.acks.flat_map(ack => line_of_ack(ack))
 
   var extended = copy contents
   if not extended.ends_with("\n") { extended.push('\n') }
-  for message in messages { extended.append(line_of(message)) }
+  for message in added.messages { extended.append(line_of(message)) }
+  for ack in added.acks { extended.append(line_of_ack(ack)) }
   extended
 }
 
-// Saves the messages that `choose` returns, all or none, while other runs wait. Fails with `busy`
+// Saves the traffic that `choose` returns, all or none, while other runs wait. Fails with `busy`
 // if its own turn doesn't come within `wait`.
 pub fn add<E>(
   path: Path,
   wait: Duration,
-  choose: readonly fn(Station) -> List<Message> fails E,
+  choose: readonly fn(Station) -> Traffic fails E,
 ) -> (Inbox, Receipt) {
   claim never uses files except [io.update]
 
   var outcome: (Inbox, Receipt)? = none
   io.update(path, wait: wait, saved => {
-    // The log gains just the messages on the receipt.
+    // The log gains just the messages and acks on the receipt.
     claim if succeeds {
       saved is some(before)
         and outcome is some((_, added))
@@ -76,19 +83,29 @@ pub fn add<E>(
     claim if succeeds and saved is some(before) and outcome is some((now, added)) {
       every message: Message {
         was_saved = parse(before).inbox.has(message)
-        is_added = added.fresh.has(message)
+        is_added = added.fresh.messages.has(message)
         now.has(message) == (was_saved or is_added) and not (was_saved and is_added)
+      }
+    }
+
+    claim if succeeds and saved is some(before) and outcome is some((now, added)) {
+      every ack: Ack {
+        was_saved = parse(before).inbox.acks.has(ack)
+        is_added = added.fresh.acks.has(ack)
+        now.acks.has(ack) == (was_saved or is_added) and not (was_saved and is_added)
       }
     }
 
     contents = saved else fail Unreadable.missing
     var station = parse(contents)
     chosen = choose(station)
-    receipt = station.inbox.receive(chosen)
+    receipt = station.inbox.receive(chosen.messages, chosen.acks)
 
-    // The log gains just what was chosen. This is a step, since a claim can't refer to `chosen`.
-    prove (every message in chosen { station.inbox.has(message) })
-      and every message in receipt.fresh { chosen.has(message) }
+    // The log gains just what was chosen. These are steps, since a claim can't refer to `chosen`.
+    prove (every message in chosen.messages { station.inbox.has(message) })
+      and every message in receipt.fresh.messages { chosen.messages.has(message) }
+    prove (every ack in chosen.acks { station.inbox.acks.has(ack) })
+      and every ack in receipt.fresh.acks { chosen.acks.has(ack) }
 
     extended = with_lines(contents, receipt.fresh)
     outcome = (take station.inbox, receipt)

@@ -1,9 +1,10 @@
-import ./samples { garblings, line, sample }
+import ./samples { garblings, line, sample, sample_ack }
 
-test "a log with a wrong byte is refused, or still has all its messages" {
-  (first, last) = ("A:1 MILL +GAS", "A:2 MILL -GAS")
-  for garbled in garblings("\n{line(first)}\n# shift 2\n{line(last)}\n") {
+test "a log with a wrong byte is refused, or still has all its messages and acks" {
+  (first, last, ack) = ("A:1 MILL +GAS", "A:2 MILL -GAS", "ACK B SEEN A:1")
+  for garbled in garblings("\n{line(first)}\n# shift 2\n{line(last)}\n{line(ack)}\n") {
     station = parse(concat(["{heading}A", garbled])) catch _ { continue }
     expect station.inbox.messages() == [sample(first), sample(last)]
+    expect station.inbox.acks == [sample_ack(ack)]
   }
 }

@@ -12,6 +12,7 @@ import ./message {
 }
 import ./request
 import ./station { Refusal }
+import ./traffic { Traffic, Transmission }
 import ./wire
 
 // No command changes a file, except by starting a log or adding to one.
@@ -91,8 +92,8 @@ fn write(log: Path, site: Name, findings: [Change]) {
   // It prints just the message that it saved, if there is one.
   claim if succeeds {
     any log_file.add(_, _, _) returned (_, receipt) {
-      if receipt.fresh.size == 1 {
-        print_messages(receipt.fresh) returned _ and io.write_stdout.calls.size == 1
+      if receipt.fresh.messages.size == 1 {
+        print_messages(receipt.fresh.messages) returned _ and io.write_stdout.calls.size == 1
       } else {
         io.write_stdout never called
       }
@@ -100,10 +101,12 @@ fn write(log: Path, site: Name, findings: [Change]) {
   }
 
   (inbox, receipt) = log_file.add(log, forever, station => {
-    if station.compose(site, findings) is some(message) { [message] } else { [] }
+    Traffic {
+      messages: if station.compose(site, findings) is some(message) { [message] } else { [] },
+    }
   })
 
-  [message] = receipt.fresh else {
+  [message] = receipt.fresh.messages else {
     io.print_error("sitrep: {display.nothing_to_send(inbox, site, findings)}")
     return
   }
@@ -130,7 +133,7 @@ fn print_news(inbox: Inbox, receipt: Receipt, repeats: Int) {
   print_lines(display.news(inbox, receipt))
 }
 
-fn receive_messages(log: Path, messages: [Message]) {
+fn receive_traffic(log: Path, heard: Traffic) {
   // It prints the news of what the log has just gained.
   claim if succeeds {
     any log_file.add(_, _, _) returned (inbox, receipt) {
@@ -142,28 +145,30 @@ fn receive_messages(log: Path, messages: [Message]) {
 
   // If it fails once the log has gained messages, it warns of just those.
   claim after log_file.add(_, _, _) returned (_, receipt) {
-    succeeds or warn(display.lost_news(receipt.fresh)) returned _
+    succeeds or warn(display.lost_news(receipt.fresh.messages)) returned _
   }
 
   // It never waits long for another command while it has hazards that it hasn't shown.
-  claim before io.update(wait: wait) { wait <= 1s or show_unsaved_hazards(messages) returned _ }
-
-  (inbox, receipt) = log_file.add(log, 1s, _ => messages) catch e {
-    // A live feed can't be read again, so this may be the only chance to show its hazards.
-    show_unsaved_hazards(messages)
-    if e is not io.Error { reason: :busy, .. } { fail e }
-    log_file.add(log, forever, _ => messages)
+  claim before io.update(wait: wait) {
+    wait <= 1s or show_unsaved_hazards(heard.messages) returned _
   }
 
-  print_news(inbox, receipt, messages.size - receipt.fresh.size) catch e {
+  (inbox, receipt) = log_file.add(log, 1s, _ => heard) catch e {
+    // A live feed can't be read again, so this may be the only chance to show its hazards.
+    show_unsaved_hazards(heard.messages)
+    if e is not io.Error { reason: :busy, .. } { fail e }
+    log_file.add(log, forever, _ => heard)
+  }
+
+  print_news(inbox, receipt, heard.count() - receipt.fresh.count()) catch e {
     // A retry would call these messages repeats, and show none of their hazards.
-    warn(display.lost_news(receipt.fresh))
+    warn(display.lost_news(receipt.fresh.messages))
     fail e
   }
 }
 
-// Returns the message, or none for a remark or another station's request.
-fn parse_radio_line(line: [u8]) -> Message? {
+// Returns none for a remark or another station's request.
+fn parse_radio_line(line: [u8]) -> Transmission? {
   if wire.is_remark(line) or request.is_request(line) { none } else { wire.parse(line) }
 }
 
@@ -190,7 +195,7 @@ fn receive(log: Path, file: Path?) -> u8 {
   var input = io.reader_or_stdin(file)
   var line_number = 0, exit_code: u8 = 0
   while read_batch(edit input) is some(lines) {
-    var messages = List<Message>()
+    var heard = Traffic {}
     for line in lines {
       line_number += 1
       parsed = parse_radio_line(line) catch problem {
@@ -199,10 +204,10 @@ fn receive(log: Path, file: Path?) -> u8 {
         continue
       }
 
-      if parsed is some(message) { messages.push(message) }
+      if parsed is some(transmission) { heard.add(transmission) }
     }
 
-    if not messages.is_empty() { receive_messages(log, messages) }
+    if heard.count() > 0 { receive_traffic(log, heard) }
   }
 
   exit_code

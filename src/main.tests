@@ -17,7 +17,7 @@ fn with_logs(scene: fn()) {
       ("a", "# sitrep log of A\n"),
       ("b", "# sitrep log of B\n"),
       ("hq", "# sitrep log of HQ\n"),
-      ("radio", lines(["B:1 MILL +GAS", "B:3 MILL +FIRE"])),
+      ("radio", lines(["B:1 MILL +GAS", "B:3 MILL +FIRE", "ACK C SEEN B:4"])),
     ],
     scene,
   )
@@ -260,7 +260,7 @@ test "whichever byte of a transcript is wrong, its message is read or a line is 
   neighbor = each("", "# shift 1", "NEED B:1")
   for garbled in garblings("{neighbor}\n{line("A:1 MILL +GAS")}\n{neighbor}\n") {
     messages = garbled.split('\n').filter_map(text => parse_radio_line(text)) catch _ { continue }
-    expect messages == [sample("A:1 MILL +GAS")]
+    expect messages == [:message(sample("A:1 MILL +GAS"))]
   }
 }
 
@@ -343,6 +343,56 @@ test "ack is refused whenever write is" with scenarios {
     _ = run_command("receive a", lines(["A:1 MILL +GAS", trouble]))
     outcome = run_command("ack a")
     expect outcome.exit_code == 1 and outcome == run_command("write a mill --hazard fire")
+  })
+}
+
+test "receive saves each new ack, and shows it after the messages and before warnings"
+    with scenarios {
+  with_logs(() => {
+    messages = lines(["A:1 X +GAS", "A:1 Y A=OPEN SEEN B:1"])
+    acks = lines(["ACK D", "ACK C SEEN B:1 A:1", "ACK D", "ACK C SEEN A:1"])
+    trouble = "Two logs may share the call sign A, so none of its reports is replaced. "
+      + "Different messages are numbered A:1.\nNEED B:1\n"
+    news = "A:1 X hazard GAS present: new\nA:1 Y held: waits for B:1\n"
+      + "D acknowledges nothing\nC acknowledges A:1, B:1\nC acknowledges A:1\n{trouble}"
+    expect run_command("receive hq", acks.lower_ascii() + messages)
+      == CommandResult { stdout: "ignored 1 repeat\n{news}" }
+
+    saved = messages + lines(["ACK D", "ACK C SEEN A:1 B:1", "ACK C SEEN A:1"])
+    expect run_command("receive hq", saved)
+      == CommandResult { stdout: "ignored 5 repeats\n{trouble}" }
+    expect read_file("hq") == "# sitrep log of HQ\n{saved}"
+    expect run_command("receive b hq") == CommandResult { stdout: news }
+  })
+}
+
+test "an ack isn't resent, and doesn't raise its receiver's counters" with scenarios {
+  with_logs(() => {
+    write_file(
+      "b",
+      """
+        # sitrep log of BRAVO
+        ALPHA:1 MILL A=OPEN *993C
+        BRAVO:1 BARN S=UNDERWAY SEEN ALPHA:1 *8D65
+        CHARLIE:2 YARD +FIRE *10E7
+        ACK ALPHA SEEN ALPHA:2 BRAVO:1 *E03C
+        """,
+    )
+    expect run_command("ack b")
+      == CommandResult { stdout: "ACK BRAVO SEEN ALPHA:1 BRAVO:1 *8111\n" }
+    expect run_command("resend b ALPHA:1-").stdout == "ALPHA:1 MILL A=OPEN *993C\n"
+    expect run_command("write b mill --clear gas").stdout
+      == lines(["BRAVO:2 MILL -GAS SEEN ALPHA:1"])
+  })
+}
+
+test "an ack whose line was lost is saved, and isn't said to be on the board" with scenarios {
+  with_logs(() => {
+    process = start_command("receive hq", piped_input: lines(["ACK A"]))
+    process.close_output()
+    expect process.wait_for_exit(1m) == 3
+    expect process.stderr().starts_with("sitrep: output was lost")
+    expect read_file("hq") == "# sitrep log of HQ\n{lines(["ACK A"])}"
   })
 }
 
@@ -455,6 +505,7 @@ table Concurrent | arguments: Str {
   write_clear    | "write a mill --clear gas"
   receive        | "receive a radio"
   board          | "board a"
+  ack            | "ack a"
 }
 
 test "two commands at once act as if one ran after the other" with scenarios {

@@ -1,18 +1,31 @@
-// Short ways to write the messages that tests need.
+// Short ways to write the messages and acks that tests need.
+import ./ack { Ack }
 import ./inbox { Inbox }
 import ./message { Message }
+import ./traffic { Traffic, Transmission }
 import ./wire
 
 // Adds the right check to a message's words.
 pub fn line(body: Str) -> Text { "{body} {wire.check_of(body)}" }
 
-pub fn sample(body: Str) -> Message {
+fn parsed(body: Str) -> Transmission {
   wire.parse(line(body)) catch _ { panic("a bad sample") }
 }
 
+pub fn sample(body: Str) -> Message {
+  :message(message) = parsed(body) else panic("not a message")
+  message
+}
+
+pub fn sample_ack(body: Str) -> Ack {
+  :ack(ack) = parsed(body) else panic("not an ack")
+  ack
+}
+
 pub fn inbox_of(bodies: [Text]) -> Inbox {
-  var inbox = Inbox()
-  _ = inbox.receive(bodies.map(body => sample(body)))
+  var inbox = Inbox(), heard = Traffic {}
+  for body in bodies { heard.add(parsed(body)) }
+  _ = inbox.receive(heard.messages, heard.acks)
   inbox
 }
 

@@ -10,9 +10,10 @@
 import crc
 import ./ack { Ack }
 import ./message {
-  Access, Change, Id, Message, Name, Number, Search, counts_others_once, parse_name, repeated_field,
-  sets_each_field_once,
+  Access, Change, Id, Message, Name, Number, Search, counts_each_team_once, counts_others_once,
+  parse_name, repeated_field, sets_each_field_once,
 }
+import ./traffic { Transmission }
 
 pub table Problem | reason: Str {
   no_check        | "it doesn't end with a check such as *1A2B, so it may be cut short"
@@ -23,6 +24,7 @@ pub table Problem | reason: Str {
   no_changes      | "it has no fields"
   repeated_field  | "it sets a field twice"
   bad_counter     | "its counters aren't one for each other team, such as BRAVO:2"
+  bad_ack         | "it isn't an ack with a call sign and at most one counter for each team, such as ACK BRAVO SEEN ALPHA:1"
 }
 
 // This is CRC-16/CCITT-FALSE. It guards against noise, and not against forgery.
@@ -79,15 +81,12 @@ fn parse_changes(words: [Str]) -> List<Change> {
   changes
 }
 
-fn parse_counters(words: [Str], author: Name) -> List<Id> {
-  claim if succeeds { counts_others_once(result, author) }
+fn parse_counters(words: [Str]) -> List<Id> {
+  claim if succeeds { counts_each_team_once(result) }
 
   counters = words.map(word => parse_id(word) else fail Problem.bad_counter)
   teams = Set.of(counters.map(counter => counter.team))
-  if counters.is_empty() or teams.size < counters.size or teams.has(author) {
-    fail Problem.bad_counter
-  }
-
+  if counters.is_empty() or teams.size < counters.size { fail Problem.bad_counter }
   counters
 }
 
@@ -100,16 +99,44 @@ fn checked_body(line: [u8]) -> Text {
   body
 }
 
-pub fn parse(line: [u8]) -> Message {
+fn parse_message(words: [Str]) -> Message {
   claim if succeeds { result.is_well_formed() }
 
-  body = checked_body(line)
-  words = body.words().list()
   id = parse_id(words.first() else fail Problem.bad_id) else fail Problem.bad_id
   site = parse_name(words.get(1) else fail Problem.bad_site) else fail Problem.bad_site
   rest = words[2..]
   at = rest.find("SEEN") else return Message(id, site, parse_changes(rest), [])
-  Message(id, site, parse_changes(rest[..at]), parse_counters(rest[at + 1..], id.team))
+  (changes, seen) = (parse_changes(rest[..at]), parse_counters(rest[at + 1..]))
+  if seen.any(counter => counter.team == id.team) { fail Problem.bad_counter }
+  Message(id, site, changes, seen)
+}
+
+// Reads the words after ACK.
+fn parse_ack(words: [Str]) -> Ack? {
+  claim if result is some(ack) { ack.is_well_formed() }
+
+  match words {
+    [sender] => Ack(try parse_name(sender), [])
+    [sender, "SEEN", ..] => {
+      seen = parse_counters(words[2..]) catch _ { return none }
+      Ack(try parse_name(sender), seen)
+    }
+    else => none
+  }
+}
+
+pub fn parse(line: [u8]) -> Transmission {
+  claim if succeeds {
+    match result {
+      :message(message) => message.is_well_formed()
+      :ack(ack) => ack.is_well_formed()
+    }
+  }
+
+  body = checked_body(line)
+  words = body.words().list()
+  if words.first() != "ACK" { return :message(parse_message(words)) }
+  :ack(parse_ack(words[1..]) else fail Problem.bad_ack)
 }
 
 fn looks_like_check(word: [u8]) -> Bool {

@@ -1,8 +1,9 @@
 import random
-import ./drafts { MessageDraft }
-import ./samples { line, sample }
+import ./drafts { AckDraft, MessageDraft }
+import ./samples { line, sample, sample_ack }
 
 const full = "BRAVO:12 MILL-2 A=BLOCKED -FIRE +GAS S=UNDERWAY SEEN ALPHA:3 USAR1:1"
+const full_ack = "ACK BRAVO SEEN ALPHA:1 BRAVO:1"
 
 // This is the published check value of CRC-16/CCITT-FALSE.
 expect check_of("123456789") == "*29B1"
@@ -23,16 +24,32 @@ test "a message has its id, site, changes and counters" {
   expect encode(sample(full)) == line(full)
 }
 
+test "an ack has its sender and counters" {
+  seen: List<Id> = [Id { team: "ALPHA", number: 1 }, Id { team: "BRAVO", number: 1 }]
+  expect sample_ack(full_ack) == Ack { sender: "BRAVO", seen }
+  expect encode_ack(sample_ack(full_ack)) == "{full_ack} *8111"
+  expect encode_ack(Ack("DELTA", [])) == "ACK DELTA *8903"
+}
+
+test "an ack of any shape reads back, in any order and case" (draft: AckDraft, seed: u64) {
+  written = draft.to_ack()
+  expect parse(encode_ack(written)) == :ack(written)
+
+  var reordered = copy written, rng = random.new(seed)
+  rng.shuffle(edit reordered.seen)
+  expect parse(" {encode_ack(reordered).lower_ascii().replace(" ", "\t ")}\r") == :ack(written)
+}
+
 test "what is written reads back" (access: Access, search: Search, own: Number, heard: Number?) {
   seen: List<Id> = if heard is some(number) { [Id { team: "SEEN", number }] } else { [] }
   changes: List<Change> = [:search(search), :hazard("SEEN", :cleared), :access(access)]
   written = Message(Id { team: "A-1", number: own }, "SEEN", changes, seen)
-  expect parse(encode(written)) == written
+  expect parse(encode(written)) == :message(written)
 }
 
 test "a message of any shape reads back" (draft: MessageDraft) {
   written = draft.to_message()
-  expect parse(encode(written)) == written
+  expect parse(encode(written)) == :message(written)
 }
 
 test "any message reads back when its words are copied down in another order and case" (
@@ -43,7 +60,7 @@ test "any message reads back when its words are copied down in another order and
   var reordered = copy written, rng = random.new(seed)
   rng.shuffle(edit reordered.changes)
   rng.shuffle(edit reordered.seen)
-  expect parse(" {encode(reordered).lower_ascii().replace(" ", "\t ")}\r") == written
+  expect parse(" {encode(reordered).lower_ascii().replace(" ", "\t ")}\r") == :message(written)
 }
 
 // Reading back can't show that these are the spellings that saved logs and other stations use.
@@ -60,12 +77,12 @@ test encode_change {
 }
 
 test "case, spacing and the order of words don't matter" {
-  expect parse("  {line(full).lower_ascii().replace(" ", " \t")} \r") == sample(full)
+  expect parse("  {line(full).lower_ascii().replace(" ", " \t")} \r") == :message(sample(full))
   expect sample("C:1 X +GAS A=OPEN SEEN B:1 A:2") == sample("C:1 X A=OPEN +GAS SEEN A:2 B:1")
 }
 
 test "any one wrong character is caught" {
-  good = line(full)
+  good = line(each(full, full_ack))
   for at in 0..good.size {
     for byte in 0..=255 {
       var garbled = copy good.bytes
@@ -90,7 +107,7 @@ test "a wrong character is caught anywhere in any message" (draft: MessageDraft,
 }
 
 test "a message that's cut short at either end is caught" {
-  good = line(full)
+  good = line(each(full, full_ack))
   for at in 1..good.size {
     expect parse(good[..at]) fails _
     expect parse(good[at..]) fails _
@@ -107,6 +124,13 @@ test "a right check doesn't excuse nonsense" {
   expect parse(line("A:1 X +GAS -GAS")) fails :repeated_field
   for counters in ["SEEN", "SEEN A:1", "SEEN B:1 B:2", "SEEN B:-1"] {
     expect parse(line("A:2 X +GAS {counters}")) fails :bad_counter
+  }
+}
+
+test "a right check doesn't excuse a malformed ack" {
+  expect parse(line(each("ACK", "ACK -A", "ACK A:1", "ACK A B:1", "ACK SEEN A:1"))) fails :bad_ack
+  for counters in ["SEEN", "SEEN B", "SEEN B:0", "SEEN B:1 B:1", "SEEN B:1 B:2", "SEEN B:1 +GAS"] {
+    expect parse(line("ACK A {counters}")) fails :bad_ack
   }
 }
 
@@ -128,5 +152,5 @@ table Word | text: Str {
 test "any words with a right check are refused or read back" (words: List<Word>) {
   body = "A:2 X S=PENDING {words.map(word => word.text).join(" ")}"
   parsed = parse(line(body.trim())) catch _ { return }
-  expect parse(encode(parsed)) == parsed
+  expect parsed is :message(message) and parse(encode(message)) == parsed
 }
