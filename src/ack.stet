@@ -20,3 +20,9 @@ pub fn Ack.new(sender: Name, seen: [Id]) -> Ack {
 pub spec fn is_counted_by(id: Id, ack: Ack) -> Bool {
   any counter in ack.seen { id.team == counter.team and 1 <= id.number <= counter.number }
 }
+
+pub fn Ack.counts(self, id: Id) -> Bool {
+  claim result == is_counted_by(id, self)
+
+  @seen.any(counter => counter.team == id.team and id.number <= counter.number)
+}

@@ -339,7 +339,13 @@ test "ack counts what's decoded, uses no number and leaves the log alone" with s
 
 test "ack is refused whenever write is" with scenarios {
   with_logs(() => {
-    trouble = each("A:1 MILL -GAS", "A:3 MILL -GAS", "A:2 X +GAS SEEN B:1", "B:1 X +GAS SEEN A:2")
+    trouble = each(
+      "A:1 MILL -GAS",
+      "A:3 MILL -GAS",
+      "A:2 X +GAS SEEN B:1",
+      "B:1 X +GAS SEEN A:2",
+      "ACK B SEEN A:2",
+    )
     _ = run_command("receive a", lines(["A:1 MILL +GAS", trouble]))
     outcome = run_command("ack a")
     expect outcome.exit_code == 1 and outcome == run_command("write a mill --hazard fire")
@@ -363,6 +369,63 @@ test "receive saves each new ack, and shows it after the messages and before war
       == CommandResult { stdout: "ignored 5 repeats\n{trouble}" }
     expect read_file("hq") == "# sitrep log of HQ\n{saved}"
     expect run_command("receive b hq") == CommandResult { stdout: news }
+  })
+}
+
+test "an ack gets a lost last message requested, and changes nothing else" with scenarios {
+  with_logs(() => {
+    write_file("hq", "# sitrep log of HQ\nALPHA:1 MILL A=OPEN *993C\n")
+    write_file(
+      "radio",
+      """
+        ACK ALPHA SEEN ALPHA:2 BRAVO:1 *E03C
+        ack  delta  *8903
+        BRAVO:1 BARN S=UNDERWAY SEEN ALPHA:1 *8D65
+        ACK ALPHA SEEN ALPHA:2 BRAVO:1 *E03C
+        ACK ALPHA SEEN ALPHA:1 *DD70
+        ACK BRAVO SEEN ALPHA:1 BRAVO:7 *8111
+        """,
+    )
+    outcome = run_command("receive hq radio")
+    expect outcome.exit_code == 1
+    expect outcome.stderr
+      == "sitrep: line 6 is left out: its check doesn't match, so it was garbled: "
+        + "ACK BRAVO SEEN ALPHA:1 BRAVO:7 *8111\n"
+    expect outcome.stdout == """
+      ignored 1 repeat
+      BRAVO:1 BARN search underway: new
+      ALPHA acknowledges ALPHA:2, BRAVO:1
+      DELTA acknowledges nothing
+      ALPHA acknowledges ALPHA:1
+      NEED ALPHA:2
+
+      """
+    expect run_command("request hq") == CommandResult { stdout: "NEED ALPHA:2\n" }
+    expect run_command("board hq").stdout == """
+      SITES
+        BARN  search  underway  BRAVO:1
+        MILL  access  open      ALPHA:1
+
+      DISAGREEMENTS
+        none
+
+      HELD
+        none
+
+      REQUEST
+        NEED ALPHA:2
+
+      """
+    expect run_command("write hq mill --clear gas")
+      == CommandResult { stdout: "HQ:1 MILL -GAS SEEN ALPHA:1 BRAVO:1 *6F38\n" }
+  })
+}
+
+test "a station can't write if an ack counts one of its own messages that it lacks" with scenarios {
+  with_logs(() => {
+    write_file("a", "# sitrep log of ALPHA\nALPHA:1 MILL A=OPEN *993C\nACK HQ SEEN ALPHA:2 *80F5\n")
+    expect run_command("write a mill --hazard fire")
+      == refused(1, "not written: {explain(:own_messages_missing)}")
   })
 }
 

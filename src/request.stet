@@ -1,5 +1,6 @@
 // The request for missing messages, such as `NEED ALPHA:2-4,7 BRAVO:1`. It has no check, so that
 // it can be typed by hand. At worst, a garbled one fetches the wrong messages.
+import ./ack { Ack, is_counted_by }
 import ./inbox { Inbox, is_among }
 import ./message { Id, Message, Name, Number, parse_name }
 import ./wire { parse_number }
@@ -15,14 +16,18 @@ pub spec fn asks_for(spans: [Span], id: Id) -> Bool {
   }
 }
 
-// Returns the highest number of each team's that any of these messages had seen.
-fn highest_seen(messages: [Message]) -> Map<Name, Int> {
+// Returns the highest number of each team's that any of these messages had seen, or any of these
+// acks counts.
+fn highest_seen(messages: [Message], acks: [Ack]) -> Map<Name, Int> {
   claim every id: Id {
-    reaches(result, id) == any message in messages { message.had_seen(id) }
+    reaches(result, id)
+      == ((any message in messages { message.had_seen(id) })
+        or any ack in acks { is_counted_by(id, ack) })
   }
 
   var highest = Map<Name, Int>()
   for message in messages { raise_to_seen(edit highest, message) }
+  for ack in acks { raise_to_each(edit highest, ack.seen) }
 
   highest
 }
@@ -36,17 +41,20 @@ fn raise_to_seen(edit highest: Map<Name, Int>, message: Message) {
     reaches(highest, id) == (reaches(old highest, id) or message.had_seen(id))
   }
 
-  for at, counter in message.seen {
+  raise_to_each(edit highest, message.seen)
+  if message.id.previous() is some(previous) { raise(edit highest, previous) }
+}
+
+fn raise_to_each(edit highest: Map<Name, Int>, counters: [Id]) {
+  for at, counter in counters {
     invariant every id: Id {
       reaches(highest, id)
         == (reaches(old highest, id)
-          or any done in message.seen[..at] { done.team == id.team and id.number <= done.number })
+          or any done in counters[..at] { done.team == id.team and id.number <= done.number })
     }
 
     raise(edit highest, counter)
   }
-
-  if message.id.previous() is some(previous) { raise(edit highest, previous) }
 }
 
 fn raise(edit highest: Map<Name, Int>, counter: Id) {
@@ -94,17 +102,18 @@ fn numbers_by_team(messages: [Message]) -> Map<Name, List<Number>> {
   by_team
 }
 
-// Returns the messages that held ones depend on, and that haven't arrived.
+// Returns the messages that held ones depend on or that acks count, and that haven't arrived.
 pub fn missing(inbox: Inbox) -> List<Span> {
   claim every id: Id {
     asks_for(result, id)
-      == ((any message in inbox.held { message.had_seen(id) })
+      == (((any message in inbox.held { message.had_seen(id) })
+          or any ack in inbox.acks { is_counted_by(id, ack) })
         and not is_among(id, inbox.decoded.messages)
         and not is_among(id, inbox.held))
   }
 
   var spans = List<Span>()
-  highest = highest_seen(inbox.held)
+  highest = highest_seen(inbox.held, inbox.acks)
   held = numbers_by_team(inbox.held)
   for team, last in highest {
     invariant every id: Id {

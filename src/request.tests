@@ -12,9 +12,20 @@ test "a request leaves out what's decoded or held" {
     == "NEED A:2-4,7 B:1"
 }
 
+test "a request names what any ack counts, less what has arrived" {
+  expect request_after(["ACK A", "ACK B SEEN A:1", "A:1 X +GAS"]) is none
+  expect request_after([
+    "ACK B SEEN A:5 B:1",
+    "ACK B SEEN A:2 C:1",
+    "A:1 X +GAS",
+    "A:3 X +GAS SEEN B:2",
+  ]) == "NEED A:2,4-5 B:1-2 C:1"
+}
+
 test "a huge counter makes a short request" {
   top = Int.max_value()
   expect request_after(["B:1 X +GAS SEEN A:{top}"]) == "NEED A:1-{top}"
+  expect request_after(["ACK B SEEN A:{top}"]) == "NEED A:1-{top}"
   expect request_after(["B:1 X +GAS SEEN A:{top}", "A:{top} X +GAS"]) == "NEED A:1-{top - 1}"
 }
 

@@ -31,12 +31,13 @@ spec fn any_contradicts(messages: [Message], site: Name, change: Change) -> Bool
   }
 }
 
-// A held message shows that the station has used a number that it hasn't decoded.
+// A held message or an ack shows that the station has used a number that it hasn't decoded.
 pub spec fn Station.is_behind_itself(self) -> Bool {
   any id: Id {
     id.team == @call_sign
       and not is_among(id, @inbox.decoded.messages)
-      and any message in @inbox.held { message.id == id or message.had_seen(id) }
+      and ((any message in @inbox.held { message.id == id or message.had_seen(id) })
+        or any ack in @inbox.acks { is_counted_by(id, ack) })
   }
 }
 
@@ -44,7 +45,8 @@ pub spec fn Station.is_behind_itself(self) -> Bool {
 fn Station.next_id(self) -> Id {
   id = Id { team: @call_sign, number: @inbox.decoded.count(@call_sign) + 1 }
   if @inbox.shared_call_signs().has(@call_sign) { fail Refusal.call_sign_shared }
-  if @inbox.held.any(message => message.id.team == @call_sign or message.had_seen(id)) {
+  if @inbox.held.any(message => message.id.team == @call_sign or message.had_seen(id))
+      or @inbox.acks.any(ack => ack.counts(id)) {
     fail Refusal.own_messages_missing
   }
 

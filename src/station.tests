@@ -60,3 +60,9 @@ test "a station that lacks its own messages doesn't reuse their numbers" {
 }
 
 expect sent(["A:1 Y +GAS", "A:1 Z +GAS"], "A=OPEN") fails :call_sign_shared
+
+test "an ack stops a write only while it counts one of the station's own that's missing" {
+  ack = "ACK {each("A", "B")} SEEN A:1 B:5"
+  expect sent([ack], "A=OPEN") fails :own_messages_missing
+  expect sent([ack, "A:1 Y +GAS"], "A=OPEN") == sample("A:2 X A=OPEN")
+}
