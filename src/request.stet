@@ -1,6 +1,7 @@
 // The request for missing messages, such as `NEED ALPHA:2-4,7 BRAVO:1`. It has no check, so that
 // it can be typed by hand. At worst, a garbled one fetches the wrong messages.
-import ./ack { Ack, is_counted_by }
+import ./ack { is_counted_by }
+import ./counters { highest_seen, reaches }
 import ./inbox { Inbox, is_among }
 import ./message { Id, Message, Name, Number, parse_name }
 import ./wire { parse_number }
@@ -14,51 +15,6 @@ pub spec fn asks_for(spans: [Span], id: Id) -> Bool {
   any span in spans {
     span.team == id.team and span.first <= id.number <= span.last
   }
-}
-
-// Returns the highest number of each team's that any of these messages had seen, or any of these
-// acks counts.
-fn highest_seen(messages: [Message], acks: [Ack]) -> Map<Name, Int> {
-  claim every id: Id {
-    reaches(result, id)
-      == ((any message in messages { message.had_seen(id) })
-        or any ack in acks { is_counted_by(id, ack) })
-  }
-
-  var highest = Map<Name, Int>()
-  for message in messages { raise_to_seen(edit highest, message) }
-  for ack in acks { raise_to_each(edit highest, ack.seen) }
-
-  highest
-}
-
-spec fn reaches(highest: Map<Name, Int>, id: Id) -> Bool {
-  highest.get(id.team) is some(number) and id.number <= number
-}
-
-fn raise_to_seen(edit highest: Map<Name, Int>, message: Message) {
-  claim every id: Id {
-    reaches(highest, id) == (reaches(old highest, id) or message.had_seen(id))
-  }
-
-  raise_to_each(edit highest, message.seen)
-  if message.id.previous() is some(previous) { raise(edit highest, previous) }
-}
-
-fn raise_to_each(edit highest: Map<Name, Int>, counters: [Id]) {
-  for at, counter in counters {
-    invariant every id: Id {
-      reaches(highest, id)
-        == (reaches(old highest, id)
-          or any done in counters[..at] { done.team == id.team and id.number <= done.number })
-    }
-
-    raise(edit highest, counter)
-  }
-}
-
-fn raise(edit highest: Map<Name, Int>, counter: Id) {
-  highest[counter.team] = max(highest.get(counter.team) else 0, counter.number)
 }
 
 // Returns the numbers above `after` and up to `last` that aren't in `present`.
