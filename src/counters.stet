@@ -22,7 +22,7 @@ pub spec fn reaches(highest: Map<Name, Int>, id: Id) -> Bool {
   highest.get(id.team) is some(number) and id.number <= number
 }
 
-fn raise_to_seen(edit highest: Map<Name, Int>, message: Message) {
+pub fn raise_to_seen(edit highest: Map<Name, Int>, message: Message) {
   claim every id: Id {
     reaches(highest, id) == (reaches(old highest, id) or message.had_seen(id))
   }
@@ -43,6 +43,6 @@ fn raise_to_each(edit highest: Map<Name, Int>, counters: [Id]) {
   }
 }
 
-fn raise(edit highest: Map<Name, Int>, counter: Id) {
+pub fn raise(edit highest: Map<Name, Int>, counter: Id) {
   highest[counter.team] = max(highest.get(counter.team) else 0, counter.number)
 }

@@ -6,6 +6,7 @@ import ./inbox { Inbox, Receipt }
 import ./listing { Row, Side, disputes, sides_of, site_rows }
 import ./message { Change, Id, Message, Name }
 import ./request
+import ./unheard { Unheard }
 import ./verdict { Verdict, verdicts_since }
 
 fn list_ids(ids: [Id], separator: Str = ", ") -> Text {
@@ -188,4 +189,17 @@ pub fn nothing_to_send(inbox: Inbox, site: Name, findings: [Change]) -> Text {
   reports = findings.flat_map(change => board.reports_on(Topic { site, field: change.field() }))
   "nothing to send, since the board already shows that for {site}. "
     + "If it wasn't heard, resend {list_ids(reports.map(report => report.source), " ")}"
+}
+
+fn unheard_line(hazard: Report, stations: [Name]) -> Text {
+  "{hazard.site} {hazard.change.field().label()} ({hazard.source}): "
+    + "not acknowledged by {stations.sorted().join(", ")}"
+}
+
+pub fn unheard_lines(unheard: Unheard) -> List<Text> {
+  hazards = unheard.stations.keys()
+    .sorted_by(hazard => (hazard.site[..], hazard.change.field().label(), hazard.source))
+  stations = unheard.resends.keys().sorted()
+  hazards.map(hazard => unheard_line(hazard, unheard.stations[hazard]))
+    + stations.map(station => request.spell("for {station}, resend", unheard.resends[station]))
 }

@@ -13,6 +13,7 @@ import ./message {
 import ./request
 import ./station { Refusal }
 import ./traffic { Traffic, Transmission }
+import ./unheard { Unheard }
 import ./wire
 
 // No command changes a file, except by starting a log or adding to one.
@@ -23,13 +24,14 @@ claim never uses Stdout except [io.write_stdout, cli.read, cli.report]
 
 // Writes and decodes rescue teams' radio updates. Each team and coordinator keeps its own log.
 type Command =
-  | init(log: cli.File, call_sign: Text)        // start a station's log
+  | init(log: cli.File, call_sign: Text)  // start a station's log
   | write(log: cli.File, site: Text, Findings)  // print a message with what has changed at a site
-  | receive(log: cli.File, file: cli.File?)     // decode messages from a file or standard input
-  | board(log: cli.File)                        // show sites, disagreements and what's missing
-  | request(log: cli.File)                      // print a request for the missing messages
+  | receive(log: cli.File, file: cli.File?)  // decode messages from a file or standard input
+  | board(log: cli.File)  // show sites, disagreements and what's missing
+  | request(log: cli.File)  // print a request for the missing messages
   | resend(log: cli.File, request: List<Text>)  // print the messages that a request names
-  | ack(log: cli.File)                          // print an ack of the messages that are decoded
+  | ack(log: cli.File)  // print an ack of the messages that are decoded
+  | unheard(log: cli.File, call_sign: List<Text>)  // show who hasn't acknowledged a hazard
 
 Command is cli.Cli
 
@@ -257,6 +259,11 @@ fn acknowledge(log: Path) {
   print_lines([wire.encode_ack(log_file.load(log).acknowledge())])
 }
 
+fn print_unheard(log: Path, call_signs: [Text]) {
+  named = call_signs.map(call_sign => name_of(call_sign))
+  print_lines(display.unheard_lines(Unheard.of(log_file.load(log), named)))
+}
+
 fn run(command: Command) -> u8 {
   match command {
     :init(log, call_sign) => log_file.create(log.path(), name_of(call_sign))
@@ -266,6 +273,7 @@ fn run(command: Command) -> u8 {
     :request(log) => print_request(log.path())
     :resend(log, words) => return resend(log.path(), words)
     :ack(log) => acknowledge(log.path())
+    :unheard(log, call_signs) => print_unheard(log.path(), call_signs)
   }
 
   0

@@ -103,8 +103,9 @@ test "a mistake on the command line writes nothing" with scenarios {
 
 test "a log that can't be read is left alone" with scenarios {
   with_logs(() => {
-    expect run_command(each("board c", "ack c", "receive c", "write c mill --access open"))
-      == refused(2, "there's no such log. Start one with init")
+    expect run_command(
+      each("board c", "ack c", "unheard c", "receive c", "write c mill --access open")
+    ) == refused(2, "there's no such log. Start one with init")
     expect read_file("c") is none
 
     write_file("c", "shopping list")
@@ -456,6 +457,31 @@ test "an ack whose line was lost is saved, and isn't said to be on the board" wi
     expect process.wait_for_exit(1m) == 3
     expect process.stderr().starts_with("sitrep: output was lost")
     expect read_file("hq") == "# sitrep log of HQ\n{lines(["ACK A"])}"
+  })
+}
+
+test "unheard says who hasn't acknowledged a hazard, and what to resend" with scenarios {
+  with_logs(() => {
+    write_file(
+      "a",
+      """
+        # sitrep log of ALPHA
+        ALPHA:1 MILL A=OPEN *993C
+        BRAVO:1 BARN S=UNDERWAY SEEN ALPHA:1 *8D65
+        ALPHA:2 MILL +GAS SEEN BRAVO:1 *FE9D
+        ACK BRAVO SEEN ALPHA:1 BRAVO:1 *8111
+        ACK HQ SEEN ALPHA:2 BRAVO:1 *8226
+        ACK HQ SEEN ALPHA:1 *B096
+        """,
+    )
+    expect run_command("unheard a delta alpha bravo") == CommandResult {
+      stdout: "MILL hazard GAS (ALPHA:2): not acknowledged by BRAVO, DELTA\n"
+        + "for BRAVO, resend ALPHA:2\nfor DELTA, resend ALPHA:1-2 BRAVO:1\n",
+    }
+
+    expect run_command("unheard hq delta") == CommandResult {}
+    expect run_command("unheard a delta b:1")
+      == refused(2, "\"b:1\" isn't a name: use letters A to Z, digits and hyphens, as in mill-2")
   })
 }
 

@@ -18,7 +18,7 @@ pub spec fn asks_for(spans: [Span], id: Id) -> Bool {
 }
 
 // Returns the numbers above `after` and up to `last` that aren't in `present`.
-fn gaps(team: Name, after: Int, last: Int, present: [Number]) -> List<Span> {
+pub fn gaps(team: Name, after: Int, last: Int, present: [Number]) -> List<Span> {
   require after >= 0
   claim every id: Id {
     asks_for(result, id)
@@ -90,16 +90,20 @@ fn Span.numbers(self) -> Text {
   if @first == @last { "{@first}" } else { "{@first}-{@last}" }
 }
 
-// Returns none if there's nothing to ask for.
-pub fn encode(spans: [Span]) -> Text? {
-  if spans.is_empty() { return none }
-  var line = "NEED"
+// Returns the opening words, followed by the spans.
+pub fn spell(opening: Str, spans: [Span]) -> Text {
+  var line = Text(opening)
   for at, span in spans {
     line.add(if at > 0 and spans[at - 1].team == span.team { "," } else { " {span.team}:" })
     line.add(span.numbers())
   }
 
   line
+}
+
+// Returns none if there's nothing to ask for.
+pub fn encode(spans: [Span]) -> Text? {
+  if spans.is_empty() { none } else { spell("NEED", spans) }
 }
 
 // Reads `2`, `2-4`, or `2-` for all from 2 on.
