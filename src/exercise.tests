@@ -1,5 +1,6 @@
 // Whole exercises, checked against the model.
 import random
+import ./ack { Ack }
 import ./board { Board, Report, held_hazards }
 import ./display
 import ./inbox { Inbox }
@@ -9,6 +10,8 @@ import ./model_text { board_text, expect_news, message_body }
 import ./request
 import ./samples
 import ./station { Station }
+import ./traffic { Transmission }
+import ./unheard { Unheard }
 import ./wire
 
 type Team = Int where 0 <= it < 3
@@ -143,4 +146,54 @@ test "arrival order doesn't change the board, whatever the messages say" (
   var inbox = Inbox()
   _ = inbox.receive(messages)
   expect overview_after_shuffle(messages, seed) == display.overview(inbox)
+}
+
+data ForgedAck { team: Team, counters: [Count; 3] }
+
+fn ForgedAck.ack(self) -> Ack {
+  var seen = List<Id>()
+  for team, number in @counters {
+    if number > 0 { seen.push(Id { team: call_signs[team], number }) }
+  }
+
+  Ack(call_signs[@team], seen)
+}
+
+fn unheard_lines(inbox: Inbox) -> List<Text> {
+  display.unheard_lines(Unheard.of(Station { call_sign: "HQ", inbox }, []))
+}
+
+fn board_without_request(inbox: Inbox) -> List<Text> {
+  board = display.overview(inbox)
+  board.split_text("\n\n")
+    .map(section => Text(section))
+    .filter(section => not section.starts_with("REQUEST"))
+}
+
+test "whatever acks say, they change only the board's request, and their order changes nothing" (
+  forgeries: List<Forgery>,
+  forged_acks: List<ForgedAck>,
+  seed: u64,
+) {
+  messages = forgeries.map(forgery => forgery.message())
+  acks = forged_acks.map(forgery => forgery.ack())
+  var inbox = Inbox()
+  _ = inbox.receive(messages)
+  without_acks = board_without_request(inbox)
+  _ = inbox.receive([], acks)
+  expect board_without_request(inbox) == without_acks
+
+  sent =
+    messages.map(message => Transmission.message(message)) + acks.map(ack => Transmission.ack(ack))
+  var arrivals = sent + sent, shuffled = Inbox(), rng = random.new(seed)
+  rng.shuffle(edit arrivals)
+  for arrival in arrivals {
+    _ = match arrival {
+      :message(message) => shuffled.receive([message])
+      :ack(ack) => shuffled.receive([], [ack])
+    }
+  }
+
+  expect display.overview(shuffled) == display.overview(inbox)
+  expect unheard_lines(shuffled) == unheard_lines(inbox)
 }

@@ -37,11 +37,14 @@ pub data Sent { team: Text, number: Int, site: Site, findings: List<Finding>, se
 
 pub fn Sent.id(self) -> Text { "{@team}:{@number}" }
 
+// `decoded` has the very messages that the team had decoded.
+pub data SentAck { team: Text, decoded: Set<Int> }
+
 // One finding of the message at this position.
 pub data Entry { at: Int, site: Site, finding: Finding }
 
 // What one station has, of all that has been sent.
-pub data View { sent: [Sent], decoded: Set<Int>, held: Set<Int> }
+pub data View { sent: [Sent], decoded: Set<Int>, held: Set<Int>, acks: List<SentAck> = [] }
 
 pub fn View.new(sent: [Sent], arrived: Set<Int>) -> View {
   var decoded = Set<Int>()
@@ -77,7 +80,22 @@ pub fn View.held_hazards(self) -> List<Entry> {
 }
 
 pub fn View.needs(self, at: Int) -> Bool {
-  not @decoded.has(at) and not @held.has(at) and @held.any(waiting => @sent[waiting].seen.has(at))
+  if @decoded.has(at) or @held.has(at) { return false }
+  @held.any(waiting => @sent[waiting].seen.has(at)) or @acks.any(ack => ack.decoded.has(at))
+}
+
+// Returns each team that sent something that has arrived, or something that its sender had seen.
+pub fn View.teams(self) -> Set<Text> {
+  var known = @decoded.union(@held)
+  for at in @held { known.add_all(@sent[at].seen) }
+  for ack in @acks { known.add_all(ack.decoded) }
+  Set.of(known.map(at => @sent[at].team) + @acks.map(ack => ack.team))
+}
+
+pub fn View.is_acknowledged(self, at: Int, team: Str) -> Bool {
+  @sent[at].team == team
+    or @acks.any(ack => ack.team == team and ack.decoded.has(at))
+    or @decoded.union(@held).any(other => @sent[other].team == team and @sent[other].seen.has(at))
 }
 
 fn View.is_change(self, site: Site, finding: Finding) -> Bool {

@@ -1,5 +1,5 @@
 // What the model expects a station to print.
-import ./model { Entry, Finding, Site, View, on_field }
+import ./model { Entry, Finding, SentAck, Site, View, on_field }
 
 fn in_order(view: View, positions: [Int]) -> List<Int> {
   positions.sorted_by(at => (view.sent[at].team[..], view.sent[at].number))
@@ -21,13 +21,14 @@ fn cite(view: View, entries: [Entry], separator: Str) -> Text {
   sides(view, entries).map(((value, sources)) => "{value} ({sources})").join(separator)
 }
 
-// Returns the last message of each team's that this one had seen.
-fn latest_seen(view: View, at: Int) -> List<Int> {
-  seen = view.sent[at].seen
+// Returns the last message of each team's among these.
+fn latest(view: View, seen: Set<Int>) -> List<Int> {
   in_order(view, seen.keys().filter(one => {
     not seen.any(other => other > one and view.sent[other].team == view.sent[one].team)
   }))
 }
+
+fn latest_seen(view: View, at: Int) -> List<Int> { latest(view, view.sent[at].seen) }
 
 fn waits_for(view: View, at: Int) -> Text {
   "waits for {ids(view, latest_seen(view, at).filter(seen => not view.decoded.has(seen)))}"
@@ -44,6 +45,11 @@ pub fn message_body(view: View, at: Int) -> Text {
   "{heading(view, at)} {fields} SEEN {others.map(seen => view.sent[seen].id()).join(" ")}"
 }
 
+pub fn ack_body(view: View, ack: SentAck) -> Text {
+  if ack.decoded.is_empty() { return "ACK {ack.team}" }
+  "ACK {ack.team} SEEN {latest(view, ack.decoded).map(at => view.sent[at].id()).join(" ")}"
+}
+
 pub fn nothing_to_send(view: View, site: Site, findings: [Finding]) -> Text {
   given = view.standing().filter(entry => entry.site == site and findings.has(entry.finding))
   sources = in_order(view, Set.of(given.map(entry => entry.at)).keys())
@@ -51,11 +57,9 @@ pub fn nothing_to_send(view: View, site: Site, findings: [Finding]) -> Text {
     + "If it wasn't heard, resend {sources.map(at => view.sent[at].id()).join(" ")}\n"
 }
 
-// This has one line, or none.
-pub fn request_lines(view: View) -> List<Text> {
-  needed = List.filled_by(view.sent.size, at => Int(at)).filter(at => view.needs(at))
-  if needed.is_empty() { return [] }
-  var line = "NEED"
+// Each team's runs of numbers come after a space.
+fn runs(view: View, needed: [Int]) -> Text {
+  var line = ""
   for team, positions in in_order(view, needed).group_by(at => view.sent[at].team) {
     numbers = positions.map(at => view.sent[at].number)
     line.add(" {team}:{numbers[0]}")
@@ -68,7 +72,37 @@ pub fn request_lines(view: View) -> List<Text> {
     }
   }
 
-  [line]
+  line
+}
+
+// This has one line, or none.
+pub fn request_lines(view: View) -> List<Text> {
+  needed = List.filled_by(view.sent.size, at => Int(at)).filter(at => view.needs(at))
+  if needed.is_empty() { [] } else { ["NEED{runs(view, needed)}"] }
+}
+
+pub fn unheard_text(view: View, own: Str, named: [Text]) -> Text {
+  teams = view.teams().union(Set.of(named)).keys().filter(team => team != own).sorted()
+  standing = view.standing().filter(entry => entry.finding.value == "present")
+  hazards = (standing + view.held_hazards()).sorted_by(
+    entry => (entry.site.word, entry.finding.field, view.sent[entry.at].team[..], entry.at)
+  )
+
+  var text = ""
+  for Entry { at, site, finding } in hazards {
+    listed = teams.filter(team => not view.is_acknowledged(at, team)).join(", ")
+    if listed.is_empty() { continue }
+    text.add("{site.word} {finding.field} ({view.sent[at].id()}): not acknowledged by {listed}\n")
+  }
+
+  for team in teams {
+    missed = hazards.map(hazard => hazard.at).filter(at => not view.is_acknowledged(at, team))
+    context = missed.flat_map(at => view.sent[at].seen.keys())
+    resend = Set.of(missed + context).keys().filter(at => not view.is_acknowledged(at, team))
+    if not missed.is_empty() { text.add("for {team}, resend{runs(view, resend)}\n") }
+  }
+
+  text
 }
 
 fn by_topic(entries: [Entry]) -> Map<(Text, Text), List<Entry>> {
@@ -185,6 +219,11 @@ pub fn expect_news(printed: [Text], before: View, after: View, batch: [Int]) {
     for hazard in after.held_hazards().filter(hazard => hazard.at == at) {
       lines.push("{describe(after, hazard)}: AWAITING CONTEXT")
     }
+  }
+
+  for ack in after.acks[before.acks.size..] {
+    counted = ids(after, latest(after, ack.decoded))
+    lines.push("{ack.team} acknowledges {if counted.is_empty() { "nothing" } else { counted }}")
   }
 
   expect printed == lines + request_lines(after)
