@@ -179,7 +179,7 @@ pub fn held_hazards(held: [Message]) -> List<Report> {
     .filter(report => report.change is :hazard(_, :present))
 }
 
-// The same messages leave the same reports standing, however they arrived.
+// The same messages leave the same reports standing, however they arrived and whatever acks came.
 pub proof fn arrival_order_is_ignored(a: Inbox, b: Inbox, report: Report) {
   require every message: Message { a.has(message) == b.has(message) }
   claim stands(report, a) == stands(report, b)

@@ -196,10 +196,17 @@ fn unheard_line(hazard: Report, stations: [Name]) -> Text {
     + "not acknowledged by {stations.sorted().join(", ")}"
 }
 
+fn resend_line(station: Name, spans: [request.Span]) -> Text {
+  request.spell("for {station}, resend", spans)
+}
+
 pub fn unheard_lines(unheard: Unheard) -> List<Text> {
+  claim every hazard, listed in unheard.stations { result.has(unheard_line(hazard, listed)) }
+  claim every station, spans in unheard.resends { result.has(resend_line(station, spans)) }
+
   hazards = unheard.stations.keys()
     .sorted_by(hazard => (hazard.site[..], hazard.change.field().label(), hazard.source))
   stations = unheard.resends.keys().sorted()
   hazards.map(hazard => unheard_line(hazard, unheard.stations[hazard]))
-    + stations.map(station => request.spell("for {station}, resend", unheard.resends[station]))
+    + stations.map(station => resend_line(station, unheard.resends[station]))
 }

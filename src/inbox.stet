@@ -256,7 +256,8 @@ pub fn Inbox.receive(edit self, arrivals: [Message], acks: [Ack] = []) -> Receip
   Receipt { fresh, decoded_before }
 }
 
-// Which messages are decoded and which are held depends only on which have arrived.
+// Which messages are decoded and which are held depends only on which have arrived, and not on
+// acks.
 pub proof fn same_messages_decode_alike(a: Inbox, b: Inbox) {
   require every message: Message { a.has(message) == b.has(message) }
   claim every message: Message {

@@ -4,6 +4,7 @@ import ./board { Board, Report, Topic, follows_up, stands }
 import ./inbox { Inbox, is_among }
 import ./listing { site_rows }
 import ./message { Change, Id, Message, Name, same_field, sets_each_field_once }
+import ./request
 
 pub data Station { call_sign: Name, inbox: Inbox }
 
@@ -178,4 +179,19 @@ pub proof fn found_hazards_stay(
       (any row in site_rows(reader) { row.side.lists(hazard) })
         or any later in reader.decoded.messages { follows_up(later, hazard) }
     }
+}
+
+// Whoever has a station's ack and nothing to request has every message that it had decoded.
+pub proof fn an_empty_request_means_caught_up(author: Station, reader: Inbox, message: Message) {
+  require not author.inbox.is_shared(author.call_sign), not author.is_behind_itself()
+  require author.inbox.decoded.messages.has(message)
+
+  // This holds if each log has its own call sign.
+  require every other: Message {
+    if reader.has(other) and other.id == message.id { other == message }
+  }
+
+  claim if reader.acks.has(author.acknowledge()) and request.missing(reader).is_empty() {
+    reader.has(message)
+  }
 }

@@ -1,8 +1,8 @@
 // Which stations may not know of a hazard, and what to resend to each.
 import ./ack { Ack, is_counted_by }
-import ./board { Board, Report, held_hazards, reports_in, says, stands }
+import ./board { Board, Report, arrival_order_is_ignored, held_hazards, reports_in, says, stands }
 import ./counters { highest_seen, raise, raise_to_seen, reaches }
-import ./inbox { Inbox }
+import ./inbox { Inbox, same_messages_decode_alike }
 import ./message { Id, Message, Name }
 import ./request { Span, asks_for, gaps }
 import ./station { Station }
@@ -81,10 +81,12 @@ fn add_call_signs(edit call_signs: Set<Name>, sender: Name, counters: [Id]) {
 fn hazards_on_board(inbox: Inbox) -> Set<Report> {
   claim every hazard: Report { result.has(hazard) == is_on_board(hazard, inbox) }
 
-  standing = Board.of(inbox).standing.values().flat_map(reports => reports)
-  Set.of(
-    standing.filter(report => report.change is :hazard(_, :present)) + held_hazards(inbox.held)
-  )
+  board = Board.of(inbox)
+  standing = board.standing.values().flat_map(reports => reports)
+  prove every report: Report { standing.has(report) == board.shows(report) }
+
+  present = standing.filter(report => report.change is :hazard(_, :present))
+  Set.of(present + held_hazards(inbox.held))
 }
 
 // Returns what a station has acknowledged, given the messages and acks that it sent.
@@ -110,13 +112,62 @@ fn acknowledged_by(
   highest
 }
 
+// Returns each station, with what it has acknowledged.
+fn acknowledgements(log: Station, named: [Name]) -> Map<Name, Map<Name, Int>> {
+  claim every station: Name { result.has(station) == is_station(log, named, station) }
+  claim every station, acknowledged in result {
+    every id: Id {
+      reaches(acknowledged, id) == has_acknowledged(station, id, log.inbox)
+    }
+  }
+
+  messages = log.inbox.messages()
+  messages_by_sender = messages.group_by(message => message.id.team)
+  acks_by_sender = log.inbox.acks.group_by(ack => ack.sender)
+  shared_call_signs = log.inbox.shared_call_signs()
+
+  call_signs = call_signs_in(messages, log.inbox.acks).union(Set.of(named))
+  var by_station = Map<Name, Map<Name, Int>>()
+  for station in call_signs {
+    invariant every done: Name {
+      by_station.has(done)
+        == (call_signs.has(done) and not _rest.has(done) and done != log.call_sign)
+    }
+
+    invariant every done, acknowledged in by_station {
+      every id: Id {
+        reaches(acknowledged, id) == has_acknowledged(done, id, log.inbox)
+      }
+    }
+
+    if station == log.call_sign { continue }
+    its_messages = messages_by_sender.get(station) else []
+    its_acks = acks_by_sender.get(station) else []
+    by_station[station] = acknowledged_by(station, its_messages, its_acks, shared_call_signs)
+
+    prove every message: Message {
+      its_messages.has(message) == (log.inbox.has(message) and message.id.team == station)
+    }
+
+    prove every ack: Ack {
+      its_acks.has(ack) == (log.inbox.acks.has(ack) and ack.sender == station)
+    }
+  }
+
+  by_station
+}
+
 // Messages, kept so that those past a counter are found without looking at the others.
 type Index { by_team: Map<Name, List<Message>> }
   claim every team, messages in @by_team {
-    (every message in messages { message.id.team == team }) and every j in 0..messages.size {
-      every i in 0..j { messages[i].id.number <= messages[j].id.number }
-    }
+    is_rising(messages) and every message in messages { message.id.team == team }
   }
+
+spec fn is_rising(messages: [Message]) -> Bool {
+  every j in 0..messages.size {
+    every i in 0..j { messages[i].id.number <= messages[j].id.number }
+  }
+}
 
 spec fn Index.has(self, message: Message) -> Bool {
   @by_team.get(message.id.team) is some(messages) and messages.has(message)
@@ -125,9 +176,18 @@ spec fn Index.has(self, message: Message) -> Bool {
 fn Index.new(messages: [Message]) -> Index {
   claim every message: Message { result.has(message) == messages.has(message) }
 
-  Index {
-    by_team: messages.sorted_by(message => message.id.number).group_by(message => message.id.team),
+  var by_team = messages.group_by(message => message.id.team)
+  for _, edit group in by_team { group.sort_by(message => message.id.number) }
+  Index { by_team }
+}
+
+fn numbered_above(messages: [Message], count: Int) -> List<Message> {
+  proved require is_rising(messages)
+  claim every message: Message {
+    result.has(message) == (messages.has(message) and message.id.number > count)
   }
+
+  copy messages[messages.partition_point(message => message.id.number <= count)..]
 }
 
 fn Index.beyond(self, highest: Map<Name, Int>) -> List<Message> {
@@ -137,8 +197,12 @@ fn Index.beyond(self, highest: Map<Name, Int>) -> List<Message> {
 
   var later = List<Message>()
   for team, messages in @by_team {
-    count = highest.get(team) else 0
-    later.extend(messages[messages.partition_point(message => message.id.number <= count)..])
+    invariant every message: Message {
+      later.has(message)
+        == (not _rest.has(message.id.team) and @has(message) and not reaches(highest, message.id))
+    }
+
+    later.append(numbered_above(messages, highest.get(team) else 0))
   }
 
   later
@@ -153,12 +217,21 @@ fn with_context(missed: [Message], acknowledged: Map<Name, Int>) -> List<Span> {
   }
 
   var highest = Map<Name, Int>(), spans = List<Span>()
-  for message in missed {
+  for at, message in missed {
+    invariant every id: Id {
+      reaches(highest, id) == any done in missed[..at] { id == done.id or done.had_seen(id) }
+    }
+
     raise_to_seen(edit highest, message)
     raise(edit highest, message.id)
   }
 
   for team, last in highest {
+    invariant every id: Id {
+      asks_for(spans, id)
+        == (not _rest.has(id.team) and reaches(highest, id) and not reaches(acknowledged, id))
+    }
+
     spans.append(gaps(team, acknowledged.get(team) else 0, last, []))
   }
 
@@ -185,46 +258,164 @@ pub fn Unheard.of(log: Station, named: [Name]) -> Unheard {
     result.advises(station, id) == should_resend(station, id, log, named)
   }
 
-  messages = log.inbox.messages()
   hazards = hazards_on_board(log.inbox)
-  warnings = Index(messages.filter(message => hazards.has_any(Set.of(reports_in(message)))))
-  messages_by_sender = messages.group_by(message => message.id.team)
-  acks_by_sender = log.inbox.acks.group_by(ack => ack.sender)
-  shared_call_signs = log.inbox.shared_call_signs()
+  warnings = messages_reporting(hazards, log.inbox)
+  Unheard.among(acknowledgements(log, named), warnings, hazards)
+}
+
+fn reported_in(messages: [Message], hazards: Set<Report>) -> List<Report> {
+  claim every hazard: Report {
+    result.has(hazard)
+      == (hazards.has(hazard) and any message in messages { says(message, hazard) })
+  }
+
+  reports = messages.flat_map(message => reports_in(message))
+  Set.of(reports.filter(report => hazards.has(report))).keys()
+}
+
+fn reports_any(message: Message, hazards: Set<Report>) -> Bool {
+  claim result == any hazard: Report { says(message, hazard) and hazards.has(hazard) }
+
+  reports_in(message).any(report => hazards.has(report))
+}
+
+fn messages_reporting(hazards: Set<Report>, inbox: Inbox) -> Index {
+  claim every message: Message {
+    result.has(message)
+      == (inbox.has(message)
+        and any hazard: Report { says(message, hazard) and hazards.has(hazard) })
+  }
+
+  Index(inbox.messages().filter(message => reports_any(message, hazards)))
+}
+
+spec fn misses(acknowledged: Map<Name, Int>, warnings: Index, report: Report) -> Bool {
+  not reaches(acknowledged, report.source)
+    and any message: Message { warnings.has(message) and says(message, report) }
+}
+
+spec fn needs(acknowledged: Map<Name, Int>, warnings: Index, id: Id) -> Bool {
+  not reaches(acknowledged, id) and any message: Message {
+    warnings.has(message)
+      and not reaches(acknowledged, message.id)
+      and (id == message.id or message.had_seen(id))
+  }
+}
+
+fn Unheard.among(
+  stations: Map<Name, Map<Name, Int>>,
+  warnings: Index,
+  hazards: Set<Report>,
+) -> Unheard {
+  claim every station: Name, hazard: Report {
+    result.lists(station, hazard)
+      == (hazards.has(hazard)
+        and stations.get(station) is some(heard)
+        and misses(heard, warnings, hazard))
+  }
+
+  claim every station: Name, id: Id {
+    result.advises(station, id)
+      == (stations.get(station) is some(heard) and needs(heard, warnings, id))
+  }
 
   var unheard = Unheard { stations: Map(), resends: Map() }
-  for station in call_signs_in(messages, log.inbox.acks).union(Set.of(named)) {
-    if station == log.call_sign { continue }
-    acknowledged = acknowledged_by(
-      station,
-      messages_by_sender.get(station) else [],
-      acks_by_sender.get(station) else [],
-      shared_call_signs,
-    )
-    missed = warnings.beyond(acknowledged)
-    if missed.is_empty() { continue }
-    reports = missed.flat_map(message => reports_in(message))
-    unheard.add(
-      station,
-      reports.filter(report => hazards.has(report)),
-      with_context(missed, acknowledged),
-    )
+  for station, acknowledged in stations {
+    invariant every done: Name, hazard: Report {
+      unheard.lists(done, hazard)
+        == (not _rest.has(done)
+          and hazards.has(hazard)
+          and stations.get(done) is some(heard)
+          and misses(heard, warnings, hazard))
+    }
+
+    invariant every done: Name, id: Id {
+      unheard.advises(done, id)
+        == (not _rest.has(done)
+          and stations.get(done) is some(heard)
+          and needs(heard, warnings, id))
+    }
+
+    unheard.add(station, acknowledged, warnings, hazards)
   }
 
   unheard
 }
 
-fn Unheard.add(edit self, station: Name, hazards: [Report], take resend: List<Span>) {
+fn Unheard.add(
+  edit self,
+  station: Name,
+  acknowledged: Map<Name, Int>,
+  warnings: Index,
+  hazards: Set<Report>,
+) {
+  proved require every id: Id { not @advises(station, id) }
+  claim every other: Name, hazard: Report {
+    @lists(other, hazard)
+      == ((old self).lists(other, hazard)
+        or (other == station and hazards.has(hazard) and misses(acknowledged, warnings, hazard)))
+  }
+
+  claim every other: Name, id: Id {
+    @advises(other, id)
+      == ((old self).advises(other, id) or (other == station and needs(acknowledged, warnings, id)))
+  }
+
+  missed = warnings.beyond(acknowledged)
+  if missed.is_empty() { return }
+  @list(station, reported_in(missed, hazards))
+  @resends[station] = with_context(missed, acknowledged)
+}
+
+fn Unheard.list(edit self, station: Name, hazards: [Report]) {
   claim every other: Name, hazard: Report {
     @lists(other, hazard)
       == ((old self).lists(other, hazard) or (other == station and hazards.has(hazard)))
   }
 
-  claim every other: Name, id: Id {
-    @advises(other, id)
-      == if other == station { asks_for(old resend, id) } else { (old self).advises(other, id) }
+  for at, hazard in hazards {
+    invariant every other: Name, report: Report {
+      @lists(other, report)
+        == ((old self).lists(other, report) or (other == station and hazards[..at].has(report)))
+    }
+
+    @stations.get_or_insert(hazard, []).push(station)
+  }
+}
+
+// Whatever others say, a station that has sent nothing is listed for every hazard on the board.
+pub proof fn silence_acknowledges_nothing(
+  log: Station,
+  named: [Name],
+  station: Name,
+  hazard: Report,
+) {
+  require named.has(station), station != log.call_sign, is_on_board(hazard, log.inbox)
+  require every message: Message {
+    if log.inbox.has(message) { message.id.team != station }
   }
 
-  for hazard in Set.of(hazards) { @stations.get_or_insert(hazard, []).push(station) }
-  @resends[station] = resend
+  require every ack in log.inbox.acks { ack.sender != station }
+  claim if Unheard.of(log, named) returns unheard {
+    unheard.lists(station, hazard) and unheard.advises(station, hazard.source)
+  }
+}
+
+// The same messages and acks give the same answer, however they arrived.
+pub proof fn same_traffic_is_unheard_alike(a: Station, b: Station, named: [Name]) {
+  require a.call_sign == b.call_sign
+  require every message: Message { a.inbox.has(message) == b.inbox.has(message) }
+  require every ack: Ack { a.inbox.acks.has(ack) == b.inbox.acks.has(ack) }
+  claim every station: Name, hazard: Report {
+    is_listed(station, hazard, a, named) == is_listed(station, hazard, b, named)
+  }
+
+  claim every station: Name, id: Id {
+    should_resend(station, id, a, named) == should_resend(station, id, b, named)
+  }
+
+  same_messages_decode_alike(a.inbox, b.inbox)
+  prove every report: Report { stands(report, a.inbox) == stands(report, b.inbox) } by {
+    arrival_order_is_ignored(a.inbox, b.inbox, report)
+  }
 }
