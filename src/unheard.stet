@@ -1,42 +1,18 @@
 // Which stations may not know of a hazard, and what to resend to each.
-import ./ack { Ack, is_counted_by }
+import ./ack { Ack }
 import ./board { Board, Report, arrival_order_is_ignored, held_hazards, reports_in, says, stands }
-import ./counters { highest_seen, raise, raise_to_seen, reaches }
+import ./counters { raise, raise_to_seen, reaches }
 import ./inbox { Inbox, same_messages_decode_alike }
 import ./message { Id, Message, Name }
+import ./message_index { Index }
 import ./request { Span, asks_for, gaps }
+import ./roster { acknowledgements, has_acknowledged, is_station }
 import ./station { Station }
-
-spec fn mentions(messages: [Message], acks: [Ack], team: Name) -> Bool {
-  (any message in messages {
-    message.id.team == team or any counter in message.seen { counter.team == team }
-  })
-    or any ack in acks {
-      ack.sender == team or any counter in ack.seen { counter.team == team }
-    }
-}
-
-spec fn is_station(log: Station, named: [Name], call_sign: Name) -> Bool {
-  call_sign != log.call_sign
-    and (named.has(call_sign)
-      or mentions(log.inbox.decoded.messages + log.inbox.held, log.inbox.acks, call_sign))
-}
 
 // The report is of a present hazard, and it stands or is held.
 spec fn is_on_board(hazard: Report, inbox: Inbox) -> Bool {
   hazard.change is :hazard(_, :present)
     and (stands(hazard, inbox) or any message in inbox.held { says(message, hazard) })
-}
-
-spec fn has_acknowledged(station: Name, id: Id, inbox: Inbox) -> Bool {
-  by_ack = any ack in inbox.acks { ack.sender == station and is_counted_by(id, ack) }
-  by_message = any message: Message {
-    inbox.has(message) and message.id.team == station and message.had_seen(id)
-  }
-
-  (id.team == station or by_ack or by_message)
-    and not inbox.is_shared(station)
-    and not inbox.is_shared(id.team)
 }
 
 spec fn is_listed(station: Name, hazard: Report, log: Station, named: [Name]) -> Bool {
@@ -54,30 +30,6 @@ spec fn should_resend(station: Name, id: Id, log: Station, named: [Name]) -> Boo
   }
 }
 
-fn call_signs_in(messages: [Message], acks: [Ack]) -> Set<Name> {
-  claim every team: Name { result.has(team) == mentions(messages, acks, team) }
-
-  var call_signs = Set<Name>()
-  for message in messages {
-    add_call_signs(edit call_signs, message.id.team, message.seen)
-  }
-
-  for ack in acks { add_call_signs(edit call_signs, ack.sender, ack.seen) }
-  call_signs
-}
-
-fn add_call_signs(edit call_signs: Set<Name>, sender: Name, counters: [Id]) {
-  claim every team: Name {
-    call_signs.has(team)
-      == ((old call_signs).has(team)
-        or team == sender
-        or any counter in counters { counter.team == team })
-  }
-
-  call_signs.add(sender)
-  for counter in counters { call_signs.add(counter.team) }
-}
-
 fn hazards_on_board(inbox: Inbox) -> Set<Report> {
   claim every hazard: Report { result.has(hazard) == is_on_board(hazard, inbox) }
 
@@ -87,125 +39,6 @@ fn hazards_on_board(inbox: Inbox) -> Set<Report> {
 
   present = standing.filter(report => report.change is :hazard(_, :present))
   Set.of(present + held_hazards(inbox.held))
-}
-
-// Returns what a station has acknowledged, given the messages and acks that it sent.
-fn acknowledged_by(
-  station: Name,
-  messages: [Message],
-  acks: [Ack],
-  shared_call_signs: Set<Name>,
-) -> Map<Name, Int> {
-  claim every id: Id {
-    reaches(result, id)
-      == (not shared_call_signs.has(station)
-        and not shared_call_signs.has(id.team)
-        and (id.team == station
-          or (any message in messages { message.had_seen(id) })
-          or any ack in acks { is_counted_by(id, ack) }))
-  }
-
-  if shared_call_signs.has(station) { return Map() }
-  var highest = highest_seen(messages, acks)
-  highest[station] = Int.max_value()
-  highest.retain((team, _) => not shared_call_signs.has(team))
-  highest
-}
-
-// Returns each station, with what it has acknowledged.
-fn acknowledgements(log: Station, named: [Name]) -> Map<Name, Map<Name, Int>> {
-  claim every station: Name { result.has(station) == is_station(log, named, station) }
-  claim every station, acknowledged in result {
-    every id: Id {
-      reaches(acknowledged, id) == has_acknowledged(station, id, log.inbox)
-    }
-  }
-
-  messages = log.inbox.messages()
-  messages_by_sender = messages.group_by(message => message.id.team)
-  acks_by_sender = log.inbox.acks.group_by(ack => ack.sender)
-  shared_call_signs = log.inbox.shared_call_signs()
-
-  call_signs = call_signs_in(messages, log.inbox.acks).union(Set.of(named))
-  var by_station = Map<Name, Map<Name, Int>>()
-  for station in call_signs {
-    invariant every done: Name {
-      by_station.has(done)
-        == (call_signs.has(done) and not _rest.has(done) and done != log.call_sign)
-    }
-
-    invariant every done, acknowledged in by_station {
-      every id: Id {
-        reaches(acknowledged, id) == has_acknowledged(done, id, log.inbox)
-      }
-    }
-
-    if station == log.call_sign { continue }
-    its_messages = messages_by_sender.get(station) else []
-    its_acks = acks_by_sender.get(station) else []
-    by_station[station] = acknowledged_by(station, its_messages, its_acks, shared_call_signs)
-
-    prove every message: Message {
-      its_messages.has(message) == (log.inbox.has(message) and message.id.team == station)
-    }
-
-    prove every ack: Ack {
-      its_acks.has(ack) == (log.inbox.acks.has(ack) and ack.sender == station)
-    }
-  }
-
-  by_station
-}
-
-// Messages, kept so that those past a counter are found without looking at the others.
-type Index { by_team: Map<Name, List<Message>> }
-  claim every team, messages in @by_team {
-    is_rising(messages) and every message in messages { message.id.team == team }
-  }
-
-spec fn is_rising(messages: [Message]) -> Bool {
-  every j in 0..messages.size {
-    every i in 0..j { messages[i].id.number <= messages[j].id.number }
-  }
-}
-
-spec fn Index.has(self, message: Message) -> Bool {
-  @by_team.get(message.id.team) is some(messages) and messages.has(message)
-}
-
-fn Index.new(messages: [Message]) -> Index {
-  claim every message: Message { result.has(message) == messages.has(message) }
-
-  var by_team = messages.group_by(message => message.id.team)
-  for _, edit group in by_team { group.sort_by(message => message.id.number) }
-  Index { by_team }
-}
-
-fn numbered_above(messages: [Message], count: Int) -> List<Message> {
-  proved require is_rising(messages)
-  claim every message: Message {
-    result.has(message) == (messages.has(message) and message.id.number > count)
-  }
-
-  copy messages[messages.partition_point(message => message.id.number <= count)..]
-}
-
-fn Index.beyond(self, highest: Map<Name, Int>) -> List<Message> {
-  claim every message: Message {
-    result.has(message) == (@has(message) and not reaches(highest, message.id))
-  }
-
-  var later = List<Message>()
-  for team, messages in @by_team {
-    invariant every message: Message {
-      later.has(message)
-        == (not _rest.has(message.id.team) and @has(message) and not reaches(highest, message.id))
-    }
-
-    later.append(numbered_above(messages, highest.get(team) else 0))
-  }
-
-  later
 }
 
 // Returns these messages and all that they had seen, less what's acknowledged.
@@ -238,6 +71,8 @@ fn with_context(missed: [Message], acknowledged: Map<Name, Int>) -> List<Span> {
   spans.sorted_by(span => span.team[..])
 }
 
+// The stations that are listed for each hazard, and what to resend to each of them. Neither map has
+// an empty entry.
 pub data Unheard { stations: Map<Report, List<Name>>, resends: Map<Name, List<Span>> }
 
 pub spec fn Unheard.lists(self, station: Name, hazard: Report) -> Bool {
@@ -302,6 +137,7 @@ spec fn needs(acknowledged: Map<Name, Int>, warnings: Index, id: Id) -> Bool {
   }
 }
 
+// `stations` has what each has acknowledged, and `warnings` the messages that report the hazards.
 fn Unheard.among(
   stations: Map<Name, Map<Name, Int>>,
   warnings: Index,
