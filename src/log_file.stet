@@ -101,9 +101,11 @@ pub fn add<E>(
     chosen = choose(station)
     receipt = station.inbox.receive(chosen.messages, chosen.acks)
 
-    // The log gains just what was chosen. These are steps, since a claim can't refer to `chosen`.
+    // The log gains just what was chosen. This is a step, since a claim can't refer to `chosen`.
     prove (every message in chosen.messages { station.inbox.has(message) })
       and every message in receipt.fresh.messages { chosen.messages.has(message) }
+
+    // The same goes for acks.
     prove (every ack in chosen.acks { station.inbox.acks.has(ack) })
       and every ack in receipt.fresh.acks { chosen.acks.has(ack) }
 
