@@ -49,26 +49,64 @@ $ sitrep write hq.log school --access blocked  # HQ has seen both sides, so this
 HQ:1 SCHOOL A=BLOCKED SEEN ALPHA:1 BRAVO:1 CHARLIE:1 *F1FD
 ```
 
+## When the last message is lost
+No later message shows that it exists, but an ack does. An ack says which messages a station has
+decoded. Here HQ misses Alpha's report of gas. HQ's ack tells Alpha so, and Alpha's tells HQ.
+
+```console
+$ for station in alpha hq; do sitrep init $station.log $station; done
+$ sitrep write alpha.log mill --access open | sitrep receive hq.log
+ALPHA:1 MILL access open: new
+$ sitrep write alpha.log mill --hazard gas  # Nobody hears this.
+ALPHA:2 MILL +GAS *862E
+$ sitrep ack hq.log | sitrep receive alpha.log
+HQ acknowledges ALPHA:1
+$ sitrep unheard alpha.log
+MILL hazard GAS (ALPHA:2): not acknowledged by HQ
+for HQ, resend ALPHA:2
+$ sitrep ack alpha.log | tee radio
+ACK ALPHA SEEN ALPHA:2 *ED13
+$ sitrep receive hq.log radio
+ALPHA acknowledges ALPHA:2
+NEED ALPHA:2
+$ sitrep resend alpha.log ALPHA:2 | sitrep receive hq.log
+ALPHA:2 MILL hazard GAS present: new
+$ sitrep ack hq.log | sitrep receive alpha.log
+HQ acknowledges ALPHA:2
+$ sitrep unheard alpha.log  # Nobody is listed.
+$ sitrep unheard alpha.log delta
+MILL hazard GAS (ALPHA:2): not acknowledged by DELTA
+for DELTA, resend ALPHA:1-2
+```
+
+**A silent team is listed only if it's named,** as Delta is here. A log knows only of the teams that
+sent its messages and acks, or are counted in them.
+
 ## Commands
 | Command | What it does |
 |-|-|
 | `init LOG CALL-SIGN` | Starts a station's log. Give each log its own call sign. |
 | `write LOG SITE` | Saves and prints a message. It takes `--access open\|limited\|blocked`, `--search pending\|underway\|suspended\|complete`, and any number of `--hazard NAME` and `--clear NAME`. |
-| `receive LOG [FILE]` | Decodes a file, another station's log, or standard input as it arrives. |
+| `receive LOG [FILE]` | Decodes a file, another station's log, or standard input as it arrives. Saves and shows acks too. |
 | `board LOG` | Shows the sites, disagreements, held messages and request. |
 | `request LOG` | Prints just the request, such as `NEED ALPHA:2-4,7 BRAVO:1`, if there is one. |
 | `resend LOG REQUEST` | Prints those messages, if the log has them. `ALPHA:5-` means all from 5 on. |
+| `ack LOG` | Prints an ack of all that the station has decoded. It uses no number, doesn't change the log, and is refused whenever `write` is. |
+| `unheard LOG [CALL-SIGN...]` | Shows who hasn't acknowledged each present hazard on the board, standing or held, and what to resend to them. That can include messages that this log lacks. |
 
 A fresh finding of a hazard counts as a change. So `write` sends every `--hazard`, under a new
 number, even if the board already shows it.
 
-The exit code is 1 if a line was left out, a write was refused or there was nothing to resend, 2 for
-a mistake in the command or trouble with a file, and 3 if output was lost.
+A station acknowledges its own messages, those that its acks count, and those that its messages had
+seen. A request names what saved acks count, as well as what held messages wait for.
+
+The exit code is 1 if a line was left out, `write` or `ack` was refused or there was nothing to
+resend, 2 for a mistake in the command or trouble with a file, and 3 if output was lost.
 
 A message has its sender and number, the site, the changes (`+` for a hazard, `-` for one that's
 cleared), the counters and a check. `SEEN ALPHA:3` means Alpha's messages 1 to 3. The check is the
 CRC-16/CCITT-FALSE of the words before it, in capitals and with single spaces. It catches noise, but
-doesn't stop forgery.
+doesn't stop forgery. An ack has `ACK`, its sender, counters that include its own, and a check.
 
 ## Limits
 - **Never write from a log that was edited, cut short or restored from a copy.** Start one with a
@@ -79,20 +117,25 @@ doesn't stop forgery.
 - **Give each log its own call sign.** Nothing else tells two logs apart. If two different messages
   have one number, both are kept, and the board warns of it. From then on, no report from that call
   sign is replaced, so its disagreements can't be settled by radio. Until a station has both
-  messages, it can't notice, and one radio's all-clear can replace the other's hazard.
+  messages, it can't notice, and one radio's all-clear can replace the other's hazard. Once it
+  knows, `unheard` takes that station to have acknowledged nothing, and nobody to have acknowledged
+  its messages.
+- **An ack is believed for good.** If it counts messages that were never sent, they stay in the
+  request, and their team can't write from a log that has that ack. A call sign that's no longer
+  used is still listed by `unheard` for each new hazard.
 - **The check has only 16 bits,** since air time is short. A line whose check doesn't match never
   reaches the board. But about one garbled line in 65,536 still matches, and is believed if it also
   reads as a message. One lost character can be enough: `BRAVO:2 BLOCK-339 +GAS *6AB2` is believed
   without its 9.
 - **A held message doesn't count as seen,** though its hazards are shown. What you write replaces
-  nothing in it, so you can't clear its hazard until it's decoded.
+  nothing in it, so you can't clear its hazard until it's decoded. Nor does your ack count it.
 - **Access and search have only the values above.** A hazard can have any name.
 - **If `receive` loses its output or is killed, read `board`.** A retry counts what was saved as
   repeats. When output is lost, the hazards that were just saved go to standard error, marked SAVED
   BUT NOT SHOWN. A run that's killed may not have shown them at all.
 
 ## What's proved and what's tested
-These are proved for any set of parsed messages, in calls that return unless a failure is named:
+These are proved for any parsed messages and acks, in calls that return unless a failure is named:
 - **The board.** A decoded report stands unless a decoded message that had seen it sets the same
   field of the same site. Reports from a call sign that two logs are known to share always stand
   (see Limits). "Had seen" and "the same field" are stated apart from the code, which is proved
@@ -101,35 +144,45 @@ These are proved for any set of parsed messages, in calls that return unless a f
   hazard that has arrived has a row, unless someone who had seen it has reported on it since. A held
   hazard is marked as awaiting context. A standing value is marked as disputed, and is among the
   disagreements, exactly when a different one stands too.
-- **Order.** Arrival order and repeats don't change which messages are held or which reports stand.
-  A message is held exactly until all that its author had seen is decoded.
+- **Order.** Arrival order, repeats and acks don't change which messages are held or which reports
+  stand. A message is held exactly until all that its author had seen is decoded.
 - **`receive`.** Its news has a line for each report that has just been decoded, and for each hazard
   that has just been held. A report is compared with exactly those that stood on its field until
   then. It corrects or confirms those that it replaces, and disagrees or agrees with the others. So
   a value that's called corrected is off the board, and a different one that stays was called a
   disagreement. If it has saved messages and fails to print their news, it writes a line to
-  standard error for each of their hazards.
+  standard error for each of their hazards. The news also has a line for each new ack.
 - **`write`.** A new message has every hazard that was found, each other finding that's a change, as
   NOTES.md defines it, and no other field. Those hazards have rows on every board that has the
   message, until someone who had seen that very message reports on them. Its counters cover exactly
   what its station has decoded, and no message in the log has its number. It's refused only if the
   call sign is shared, or one of the station's own messages is missing or held. Nothing is printed
   until the log has been updated, and then just that message.
-- **Requests.** A request has exactly the messages that held ones had seen and that haven't arrived.
-  `resend`'s answer has each message that was asked for and that the log has, once, and no other.
+- **Requests.** A request has exactly the messages that held ones had seen or saved acks count, and
+  that haven't arrived. `resend`'s answer has each message that was asked for and that the log has,
+  once, and no other.
+- **`ack`.** It has the station's call sign, counts exactly what's decoded, changes no file, and is
+  refused just when `write` is. If you have a station's ack and your request is empty, you have
+  every message that it had decoded, so long as no two messages share a number.
+- **`unheard`.** A station is listed for a present hazard on the board exactly when it hasn't
+  acknowledged that message, as NOTES.md defines it. So one that you name and haven't heard from is
+  listed for them all, whatever others say. What to resend is exactly those messages and all that
+  they had seen, less what it has acknowledged. Arrival order and repeats change neither.
 - **The log.** `init` never replaces one. An update keeps all that the file had, and adds a line for
-  each new message that it's given, and for no other. A message that's written or parsed has at
-  least one field, none twice, and at most one counter for each other team, as its spelling needs.
+  each new message or ack that it's given, and for no other. A message that's written or parsed has
+  at least one field, none twice, and at most one counter for each other team, as its spelling
+  needs. An ack has at most one for each team.
 
 The proofs stop at text and at the disk. These are only tested:
-- Spelling and parsing messages and requests, and so that a log reads back. Generated messages have
-  any names, fields and counters.
-- Refusing a garbled message. Its check is compared at run time, on the air and in the log. Tests
+- Spelling and parsing messages, acks and requests, and so that a log reads back. Generated ones
+  have any names, fields and counters.
+- Refusing a garbled line. Its check is compared at run time, on the air and in the log. Tests
   try single wrong characters and lines that are cut short, and that no wrong byte loses a message
   silently. Of other garbling, even a lost character, about one line in 65,536 has a check that
   still matches.
 - Turning rows and verdicts into words, sorting and laying them out, and the lines that say what a
-  held message waits for.
+  held message waits for. The same goes for the words and order of acks' and `unheard`'s lines, and
+  that `unheard` prints no others.
 - That each command passes on the right options and input, and that its answer reaches the screen.
   For this and the wording, random exercises compare every character that the commands print and
   save with a model that has no counters. Shared call signs aren't in the model. Their text is
@@ -143,3 +196,6 @@ The proofs stop at text and at the disk. These are only tested:
   But if thousands of reports stand on one field, from as many teams or from a shared call sign, the
   time and `receive`'s news grow as their square. A request with thousands of gaps takes seconds
   more.
+- That huge counters slow nothing. `unheard` also takes time for each counter of each message that
+  it lists, once for each station that it lists there. Twelve silent teams and 100,000 hazards take
+  5 seconds. A thousand teams whose hazard messages each count hundreds of the others take 25.
