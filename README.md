@@ -198,4 +198,4 @@ The proofs stop at text and at the disk. These are only tested:
   more.
 - That huge counters slow nothing. `unheard` also takes time for each counter of each message that
   it lists, once for each station that it lists there. Twelve silent teams and 100,000 hazards take
-  5 seconds. A thousand teams whose hazard messages each count hundreds of the others take 25.
+  3 to 5 seconds. A thousand teams whose messages each count hundreds of the others take about 20.
