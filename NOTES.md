@@ -1,7 +1,9 @@
 # Notes
 
 ## Open questions
-None.
+- Should a site's board have a shorter request? The ticket leaves out "messages about other sites",
+  but nobody can tell which site a missing message is about. One that only the barn's message waits
+  for may report gas at the mill. So for now it has the whole request, as rule 5 says.
 
 ## Rules that must always hold
 1. A report leaves my board only when someone who had seen it reports the same field of the same
@@ -26,6 +28,10 @@ None.
 12. Once I've received a station's ack and my request is empty, I have every message that it had
     decoded. This assumes that each log has its own call sign.
 13. An ack never replaces, holds or releases a report.
+14. A site's board has all of that site's rows, disagreements and held messages, and none of any
+    other site's.
+15. Looking at a board, whole or for one site, never changes my log.
+16. A mistyped name never passes for a safe building: a site with no reports gets no board.
 
 ## Other rules
 - Call signs, sites and hazards use A to Z, digits and hyphens, and can't begin with a hyphen. Case
@@ -42,6 +48,10 @@ None.
   stands until someone who had seen it replaces it.
 - Under SITES, the column of messages is as wide as its longest entry of 30 characters or fewer. A
   longer entry is printed whole, with two spaces before its mark, and widens no other row.
+- A site's board is picked from the whole board, so messages about other sites still count as
+  context, and a held message may be said to wait for one. Its request is the whole log's.
+- A held message counts as a report of its site, even if it has no hazard. That site's board then
+  lists it under HELD, and may have "none" under SITES.
 - `write` leaves out access, search or an all-clear if its value is the only one that stands and no
   held message differs. If that leaves nothing, it says so on standard error, uses no number and
   exits with 0.
