@@ -88,7 +88,7 @@ sent its messages and acks, or are counted in them.
 | `init LOG CALL-SIGN` | Starts a station's log. Give each log its own call sign. |
 | `write LOG SITE` | Saves and prints a message. It takes `--access open\|limited\|blocked`, `--search pending\|underway\|suspended\|complete`, and any number of `--hazard NAME` and `--clear NAME`. |
 | `receive LOG [FILE]` | Decodes a file, another station's log, or standard input as it arrives. Saves and shows acks too. |
-| `board LOG` | Shows the sites, disagreements, held messages and request. |
+| `board LOG [SITE]` | Shows the sites, disagreements, held messages and request. Given a site's whole name, in any case, it leaves out the other sites. |
 | `request LOG` | Prints just the request, such as `NEED ALPHA:2-4,7 BRAVO:1`, if there is one. |
 | `resend LOG REQUEST` | Prints those messages, if the log has them. `ALPHA:5-` means all from 5 on. |
 | `ack LOG` | Prints an ack of all that the station has decoded. It uses no number, doesn't change the log, and is refused whenever `write` is. |
@@ -100,8 +100,9 @@ number, even if the board already shows it.
 A station acknowledges its own messages, those that its acks count, and those that its messages had
 seen. A request names what saved acks count, as well as what held messages wait for.
 
-The exit code is 1 if a line was left out, `write` or `ack` was refused or there was nothing to
-resend, 2 for a mistake in the command or trouble with a file, and 3 if output was lost.
+The exit code is 1 if a line was left out, `write` or `ack` was refused, there was nothing to resend
+or `board` had no reports of its site. It's 2 for a mistake in the command or trouble with a file,
+and 3 if output was lost.
 
 A message has its sender and number, the site, the changes (`+` for a hazard, `-` for one that's
 cleared), the counters and a check. `SEEN ALPHA:3` means Alpha's messages 1 to 3. The check is the

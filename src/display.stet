@@ -3,7 +3,7 @@ import unicode
 import ./ack { Ack }
 import ./board { Board, Report, Topic, held_hazards, says }
 import ./inbox { Inbox, Receipt }
-import ./listing { Row, Side, disputes, sides_of, site_rows }
+import ./listing { Row, Side, disputes, held_at, rows_at, sides_of, site_rows }
 import ./message { Change, Id, Message, Name }
 import ./request
 import ./unheard { Unheard }
@@ -45,8 +45,8 @@ fn waits_for(inbox: Inbox, message: Message) -> Text {
   "waits for {list_ids(inbox.decoded.awaited_by(message))}"
 }
 
-fn held_lines(inbox: Inbox) -> List<Text> {
-  inbox.held
+fn held_lines(inbox: Inbox, held: [Message]) -> List<Text> {
+  held
     .map(message => (message.id, "{message.id} {message.site} {waits_for(inbox, message)}"))
     .sorted()
     .map(((_, line)) => line)
@@ -69,18 +69,26 @@ fn section(title: Str, lines: [Text]) -> Text {
   "{title}\n{lines.map(line => "  {line}\n").join("")}"
 }
 
-pub fn overview(inbox: Inbox) -> Text {
-  rows = site_rows(inbox)
+// The request and the warnings are always whole. A missing message could be about any site.
+fn lay_out(inbox: Inbox, rows: [Row], held: [Message]) -> Text {
   need: List<Text> = if request.encode(request.missing(inbox)) is some(line) { [line] } else { [] }
   var sections: List<Text> = [
     section("SITES", site_lines(rows)),
     section("DISAGREEMENTS", disagreements(rows)),
-    section("HELD", held_lines(inbox)),
+    section("HELD", held_lines(inbox, held)),
     section("REQUEST", need),
   ]
   warnings = clash_warnings(inbox)
   if not warnings.is_empty() { sections.push(section("WARNINGS", warnings)) }
   sections.join("\n")
+}
+
+pub fn overview(inbox: Inbox) -> Text { lay_out(inbox, site_rows(inbox), inbox.held) }
+
+// Returns none if there are no reports of the site, since an empty board would look safe.
+pub fn site_overview(inbox: Inbox, site: Name) -> Text? {
+  (rows, held) = (rows_at(inbox, site), held_at(inbox, site))
+  if rows.is_empty() and held.is_empty() { none } else { lay_out(inbox, rows, held) }
 }
 
 fn describe(report: Report) -> Text {

@@ -97,6 +97,49 @@ test "the board warns of a shared call sign" {
   )
 }
 
+test "a site's board takes its context from every site, and has the whole request" {
+  inbox = inbox_of([
+    "A:1 BARN A=OPEN",
+    "A:2 MILL A=OPEN",
+    "B:2 BARN +FIRE",
+    "C:1 MILL +GAS SEEN B:2",
+    "D:2 YARD +FLOOD",
+    "ACK E SEEN E:1",
+  ])
+  expect site_overview(inbox, "MILL") == """
+    SITES
+      MILL  access      open     A:2
+      MILL  hazard GAS  present  C:1  AWAITING CONTEXT
+
+    DISAGREEMENTS
+      none
+
+    HELD
+      C:1 MILL waits for B:2
+
+    REQUEST
+      NEED B:1 D:1 E:1
+
+    """
+}
+
+test "a site has a board if its only message is held, even with no hazard" {
+  expect site_overview(inbox_of(["A:2 MILL A=BLOCKED"]), "MILL") == """
+    SITES
+      none
+
+    DISAGREEMENTS
+      none
+
+    HELD
+      A:2 MILL waits for A:1
+
+    REQUEST
+      NEED A:1
+
+    """
+}
+
 test "the news has the verdicts, then what has just been held, and then the request" {
   var inbox = inbox_of(["A:1 X A=OPEN", "B:1 X A=OPEN", "C:1 X A=LIMITED", "E:2 X +SMOKE"])
   receipt = inbox.receive(["E:3 Y +FIRE -FLOOD +GAS", "D:1 X A=BLOCKED S=PENDING"].map(sample))

@@ -106,6 +106,15 @@ pub fn site_rows(inbox: Inbox) -> List<Row> {
   standing_rows(Board.of(inbox)) + rows_of(held_hazards(inbox.held), :awaiting_context)
 }
 
+// The whole inbox decides what stands, since a message's context may be about any site.
+pub fn rows_at(inbox: Inbox, site: Name) -> List<Row> {
+  site_rows(inbox).filter(row => row.side.site == site)
+}
+
+pub fn held_at(inbox: Inbox, site: Name) -> List<Message> {
+  inbox.held.filter(message => message.site == site)
+}
+
 fn Side.topic(self) -> Topic { Topic { site: @site, field: @change.field() } }
 
 // Returns the sides of each dispute.

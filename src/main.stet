@@ -27,7 +27,7 @@ type Command =
   | init(log: cli.File, call_sign: Text)  // start a station's log
   | write(log: cli.File, site: Text, Findings)  // print a message with what has changed at a site
   | receive(log: cli.File, file: cli.File?)  // decode messages from a file or standard input
-  | board(log: cli.File)  // show sites, disagreements and what's missing
+  | board(log: cli.File, site: Text?)  // show all sites or one, disagreements and what's missing
   | request(log: cli.File)  // print a request for the missing messages
   | resend(log: cli.File, request: List<Text>)  // print the messages that a request names
   | ack(log: cli.File)  // print an ack of the messages that are decoded
@@ -215,6 +215,15 @@ fn receive(log: Path, file: Path?) -> u8 {
   exit_code
 }
 
+fn print_board(log: Path) { print(display.overview(log_file.load(log).inbox)) }
+
+fn print_site_board(log: Path, site: Name) -> u8 {
+  board = display.site_overview(log_file.load(log).inbox, site)
+    else return complain(1, "no reports of {site}")
+  print(board)
+  0
+}
+
 fn print_request(log: Path) {
   spans = request.missing(log_file.load(log).inbox)
   if request.encode(spans) is some(line) { print_lines([line]) }
@@ -269,7 +278,8 @@ fn run(command: Command) -> u8 {
     :init(log, call_sign) => log_file.create(log.path(), name_of(call_sign))
     :write(log, site, findings) => write(log.path(), name_of(site), findings.changes())
     :receive(log, file) => return receive(log.path(), file?.path())
-    :board(log) => print(display.overview(log_file.load(log.path()).inbox))
+    :board(log, none) => print_board(log.path())
+    :board(log, some(site)) => return print_site_board(log.path(), name_of(site))
     :request(log) => print_request(log.path())
     :resend(log, words) => return resend(log.path(), words)
     :ack(log) => acknowledge(log.path())

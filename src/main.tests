@@ -104,7 +104,14 @@ test "a mistake on the command line writes nothing" with scenarios {
 test "a log that can't be read is left alone" with scenarios {
   with_logs(() => {
     expect run_command(
-      each("board c", "ack c", "unheard c", "receive c", "write c mill --access open")
+      each(
+        "board c",
+        "board c mill",
+        "ack c",
+        "unheard c",
+        "receive c",
+        "write c mill --access open",
+      )
     ) == refused(2, "there's no such log. Start one with init")
     expect read_file("c") is none
 
@@ -485,6 +492,153 @@ test "unheard says who hasn't acknowledged a hazard, and what to resend" with sc
   })
 }
 
+fn printed_by(command: Str) -> Text {
+  outcome = run_command(command)
+  expect outcome.exit_code == 0 and outcome.stderr == ""
+  outcome.stdout
+}
+
+test "a site's board has just the site with that whole name, in any case" with scenarios {
+  with_logs(() => {
+    write_file(
+      "hq",
+      """
+        # sitrep log of HQ
+        ALPHA:1 MILL A=OPEN *993C
+        BRAVO:1 MILL A=BLOCKED +GAS *0EAB
+        CHARLIE:1 MILL-2 +LIVE-WIRES S=SUSPENDED *DD70
+        DELTA:1 MILL-2 S=UNDERWAY *81F6
+        """,
+    )
+    saved = read_file("hq")
+    expect printed_by("board hq mill") == """
+      SITES
+        MILL  access      blocked  BRAVO:1  DISPUTED
+        MILL  access      open     ALPHA:1  DISPUTED
+        MILL  hazard GAS  present  BRAVO:1
+
+      DISAGREEMENTS
+        MILL access: blocked (BRAVO:1) or open (ALPHA:1)
+
+      HELD
+        none
+
+      REQUEST
+        none
+
+      """
+    expect printed_by("board hq Mill-2") == """
+      SITES
+        MILL-2  hazard LIVE-WIRES  present    CHARLIE:1
+        MILL-2  search             suspended  CHARLIE:1  DISPUTED
+        MILL-2  search             underway   DELTA:1    DISPUTED
+
+      DISAGREEMENTS
+        MILL-2 search: suspended (CHARLIE:1) or underway (DELTA:1)
+
+      HELD
+        none
+
+      REQUEST
+        none
+
+      """
+    expect printed_by("board hq") == """
+      SITES
+        MILL    access             blocked    BRAVO:1    DISPUTED
+        MILL    access             open       ALPHA:1    DISPUTED
+        MILL    hazard GAS         present    BRAVO:1
+        MILL-2  hazard LIVE-WIRES  present    CHARLIE:1
+        MILL-2  search             suspended  CHARLIE:1  DISPUTED
+        MILL-2  search             underway   DELTA:1    DISPUTED
+
+      DISAGREEMENTS
+        MILL access: blocked (BRAVO:1) or open (ALPHA:1)
+        MILL-2 search: suspended (CHARLIE:1) or underway (DELTA:1)
+
+      HELD
+        none
+
+      REQUEST
+        none
+
+      """
+    expect read_file("hq") == saved
+  })
+}
+
+test "board takes at most one site, which has to be a name" with scenarios {
+  with_logs(() => {
+    write_file("hq", "# sitrep log of HQ\n{lines(["A:1 MILL +GAS", "B:1 MILL-2 +GAS"])}")
+    outcome = run_command("board hq {each("mill mill-2", "mill mill", "'old mill'", "''", "-1")}")
+    expect outcome.exit_code == 2 and outcome.stdout == ""
+  })
+}
+
+test "a site's board shows a correction, and a name that's no site's gets no board" with scenarios {
+  with_logs(() => {
+    write_file(
+      "hq",
+      """
+        # sitrep log of HQ
+        YARD:1 SCHOOL +YARD *6929
+        ALPHA:1 BARN +FIRE S=UNDERWAY *38EC
+        BRAVO:1 BARN -FIRE SEEN ALPHA:1 *666F
+        """,
+    )
+    expect printed_by("board hq BARN") == """
+      SITES
+        BARN  hazard FIRE  cleared   BRAVO:1
+        BARN  search       underway  ALPHA:1
+
+      DISAGREEMENTS
+        none
+
+      HELD
+        none
+
+      REQUEST
+        none
+
+      """
+    expect run_command("board hq yard") == refused(1, "no reports of YARD")
+    expect run_command("board hq bar") == refused(1, "no reports of BAR")
+    expect run_command("board a barn") == refused(1, "no reports of BARN")
+  })
+}
+
+test "a site's board warns of a call sign that's shared at another site" with scenarios {
+  with_logs(() => {
+    write_file(
+      "hq",
+      """
+        # sitrep log of HQ
+        ALPHA:1 SCHOOL A=OPEN *0278
+        ALPHA:1 SCHOOL A=BLOCKED *7CF0
+        BRAVO:1 MILL +GAS *7F7A
+        """,
+    )
+    expect printed_by("board hq mill") == """
+      SITES
+        MILL  hazard GAS  present  BRAVO:1
+
+      DISAGREEMENTS
+        none
+
+      HELD
+        none
+
+      REQUEST
+        none
+
+      WARNINGS
+        Two logs may share the call sign ALPHA, so none of its reports is replaced. Different messages are numbered ALPHA:1.
+
+      """
+    expect run_command("board hq barn") == refused(1, "no reports of BARN")
+  })
+}
+
 test "on a live feed, a hazard is shown at once, and other commands can use the log"
     with scenarios {
   with_logs(() => {
@@ -594,6 +748,7 @@ table Concurrent | arguments: Str {
   write_clear    | "write a mill --clear gas"
   receive        | "receive a radio"
   board          | "board a"
+  site_board     | "board a mill"
   ack            | "ack a"
 }
 
