@@ -5,7 +5,7 @@ import server/scenarios { CommandResult, read_file, run_command, start_command }
 import ./model { Finding, Sent, SentAck, Site, View, random_findings }
 import ./model_text {
   ack_body, board_text, expect_news, lost_news, message_body, nothing_to_send, request_lines,
-  unheard_text,
+  site_board_text, unheard_text,
 }
 import ./samples
 
@@ -115,6 +115,13 @@ fn Exercise.ask(edit self, team: Str, helper: Str) {
   @receive(team, answer)
 }
 
+fn Exercise.look_at(self, team: Str, site: Site) {
+  expect run_command("board {team} {site.name}") == match site_board_text(@view(team), site) {
+    some(board) => CommandResult { stdout: board }
+    none => CommandResult { exit_code: 1, stderr: "sitrep: no reports of {site.word}\n" }
+  }
+}
+
 fn Exercise.random_batch(self, edit rng: random.Rng) -> List<Int> {
   List.filled_by(1 + rng.below(3), _ => rng.below(@sent.size))
 }
@@ -141,6 +148,7 @@ pub fn check_exercise(seed: u64) {
     }
 
     if rng.below(3) == 0 { exercise.acknowledge(team) }
+    for site in Site.all { exercise.look_at(team, site) }
     expect read_file(team) == "# sitrep log of {team}\n{exercise.logs[team].lines}"
     expect run_command("board {team}") == CommandResult { stdout: board_text(exercise.view(team)) }
 

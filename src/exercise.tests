@@ -6,7 +6,7 @@ import ./display
 import ./inbox { Inbox }
 import ./message { Change, Id, Message, Name }
 import ./model { Entry, Finding, Sent, Site, View, one_for_each_field, random_findings }
-import ./model_text { board_text, expect_news, message_body }
+import ./model_text { board_text, expect_news, message_body, site_board_text }
 import ./request
 import ./samples
 import ./station { Station }
@@ -42,6 +42,9 @@ fn expect_model(inbox: Inbox, view: View) {
   expect_reports(shown, view.standing(), view.sent)
   expect_reports(held_hazards(inbox.held), view.held_hazards(), view.sent)
   expect display.overview(inbox) == board_text(view)
+  for site in Site.all {
+    expect display.site_overview(inbox, site.word) == site_board_text(view, site)
+  }
 
   spans = request.missing(inbox)
   for at, message in view.sent {
@@ -146,6 +149,24 @@ test "arrival order doesn't change the board, whatever the messages say" (
   var inbox = Inbox()
   _ = inbox.receive(messages)
   expect overview_after_shuffle(messages, seed) == display.overview(inbox)
+}
+
+// Returns the words of each line, apart from those that say "none".
+fn unpadded(board: Str) -> List<List<Text>> {
+  board.lines().map(line => line.words().map(word => Text(word))).filter(words => words != ["none"])
+}
+
+test "a site's board is the whole one less the other site's lines, whatever the messages say" (
+  forgeries: List<Forgery>,
+) {
+  var inbox = Inbox()
+  _ = inbox.receive(forgeries.map(forgery => forgery.message()))
+  mill = display.site_overview(inbox, "MILL")
+  expect (mill is not none) == forgeries.any(forgery => forgery.site == :mill)
+  if mill is some(board) {
+    expect unpadded(board)
+      == unpadded(display.overview(inbox)).filter(words => not words.has("BARN"))
+  }
 }
 
 data ForgedAck { team: Team, counters: [Count; 3] }

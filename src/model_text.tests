@@ -131,9 +131,9 @@ fn section(title: Str, lines: [Text]) -> Text {
   "{title}\n  {if lines.is_empty() { "none" } else { lines.join("\n  ") }}\n"
 }
 
-pub fn board_text(view: View) -> Text {
+pub fn board_text(view: View, sites: [Site] = Site.all) -> Text {
   var rows = List<List<Text>>(), disputes = List<Text>()
-  for (site, field), entries in by_topic(view.standing()) {
+  for (site, field), entries in by_topic(view.standing().filter(entry => sites.has(entry.site))) {
     is_disputed = sides(view, entries).size > 1
     if is_disputed {
       disputes.push("{site} {field}: {cite(view, entries, " or ")}")
@@ -144,7 +144,8 @@ pub fn board_text(view: View) -> Text {
     }
   }
 
-  for (site, field), entries in by_topic(view.held_hazards()) {
+  held_hazards = view.held_hazards().filter(entry => sites.has(entry.site))
+  for (site, field), entries in by_topic(held_hazards) {
     rows.push([
       site,
       field,
@@ -154,13 +155,20 @@ pub fn board_text(view: View) -> Text {
     ])
   }
 
-  held = in_order(view, view.held.keys()).map(at => "{heading(view, at)} {waits_for(view, at)}")
+  held = in_order(view, view.held.keys().filter(at => sites.has(view.sent[at].site)))
+    .map(at => "{heading(view, at)} {waits_for(view, at)}")
   [
     section("SITES", aligned(rows.sorted())),
     section("DISAGREEMENTS", disputes.sorted()),
     section("HELD", held),
     section("REQUEST", request_lines(view)),
   ].join("\n")
+}
+
+// Returns none if no message about the site has arrived.
+pub fn site_board_text(view: View, site: Site) -> Text? {
+  is_reported = view.decoded.union(view.held).any(at => view.sent[at].site == site)
+  if is_reported { board_text(view, [site]) } else { none }
 }
 
 fn describe(view: View, entry: Entry) -> Text {
