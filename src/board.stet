@@ -197,3 +197,17 @@ pub proof fn no_hazard_is_hidden(inbox: Inbox, message: Message, name: Name) {
     or held_hazards(inbox.held).has(hazard)
     or any later in inbox.decoded.messages { follows_up(later, hazard) }
 }
+
+// Once a report of a site is decoded, that site never leaves the board.
+pub proof fn no_site_is_lost(inbox: Inbox, report: Report) {
+  claim if any message in inbox.decoded.messages { says(message, report) } {
+    any left: Report { left.site == report.site and stands(left, inbox) }
+  }
+
+  a_report_survives(report, inbox, inbox.decoded.messages.size)
+  prove every left: Report {
+    survives(left, inbox.decoded.messages, inbox.is_shared(left.source.team)) == stands(left, inbox)
+  } by {
+    replay_matches_rule(left, inbox, inbox.decoded.messages.size)
+  }
+}

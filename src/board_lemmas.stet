@@ -31,3 +31,29 @@ proof fn seen_comes_first(inbox: Inbox, seen: Int, later: Int) {
 
   prove has_context(messages[later], messages[..later])
 }
+
+// Only a report of the same site replaces another, so one of them is always left.
+proof fn a_report_survives(report: Report, inbox: Inbox, count: Int) {
+  require 0 <= count <= inbox.decoded.messages.size
+
+  spec done = inbox.decoded.messages[..count]
+  claim if any message in done { says(message, report) } {
+    any left: Report {
+      left.site == report.site and survives(left, done, inbox.is_shared(left.source.team))
+    }
+  }
+
+  decreases count
+
+  if count > 0 {
+    a_report_survives(report, inbox, count - 1)
+    last = done[count - 1]
+    if last.changes.first() is some(change) {
+      prove survives(
+        Report { source: last.id, site: last.site, change },
+        done,
+        inbox.is_shared(last.id.team),
+      )
+    }
+  }
+}

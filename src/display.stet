@@ -1,7 +1,7 @@
 // What coordinators read. Everything on the board is sorted, so arrival order can't show through.
 import unicode
 import ./ack { Ack }
-import ./board { Board, Report, Topic, held_hazards, says }
+import ./board { Board, Report, Topic, held_hazards, no_site_is_lost, says }
 import ./inbox { Inbox, Receipt }
 import ./listing { Row, Side, disputes, held_at, rows_at, sides_of, site_rows }
 import ./message { Change, Id, Message, Name }
@@ -87,7 +87,26 @@ pub fn overview(inbox: Inbox) -> Text { lay_out(inbox, site_rows(inbox), inbox.h
 
 // Returns none if there are no reports of the site, since an empty board would look safe.
 pub fn site_overview(inbox: Inbox, site: Name) -> Text? {
+  claim if result is some(board) {
+    board == lay_out(inbox, rows_at(inbox, site), held_at(inbox, site))
+  }
+
+  // A name that no message gives as its site gets no board, and a site with any report gets one.
+  claim if result is not none {
+    any message: Message { inbox.has(message) and message.site == site }
+  }
+
+  claim every message: Message, report: Report {
+    if inbox.has(message) and says(message, report) and report.site == site { result is not none }
+  } by {
+    no_site_is_lost(inbox, report)
+  }
+
   (rows, held) = (rows_at(inbox, site), held_at(inbox, site))
+  prove if rows.first() is some(Row { side, .. }) {
+    side.lists(Report { source: side.sources[0], site, change: side.change })
+  }
+
   if rows.is_empty() and held.is_empty() { none } else { lay_out(inbox, rows, held) }
 }
 

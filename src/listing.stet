@@ -108,10 +108,20 @@ pub fn site_rows(inbox: Inbox) -> List<Row> {
 
 // The whole inbox decides what stands, since a message's context may be about any site.
 pub fn rows_at(inbox: Inbox, site: Name) -> List<Row> {
+  claim every report: Report, mark: Mark {
+    has_row(result, report, mark) == (report.site == site and deserves_row(report, mark, inbox))
+  }
+
+  claim every row in result { row.side.site == site and row.side.sources.size > 0 }
+
   site_rows(inbox).filter(row => row.side.site == site)
 }
 
 pub fn held_at(inbox: Inbox, site: Name) -> List<Message> {
+  claim every message: Message {
+    result.has(message) == (message.site == site and inbox.held.has(message))
+  }
+
   inbox.held.filter(message => message.site == site)
 }
 
@@ -132,4 +142,17 @@ pub proof fn every_hazard_has_a_row(inbox: Inbox, message: Message, hazard: Repo
   require inbox.has(message), says(message, hazard), hazard.change is :hazard(_, :present)
   claim (any row in site_rows(inbox) { row.side.lists(hazard) })
     or any later in inbox.decoded.messages { follows_up(later, hazard) }
+}
+
+// The same goes for the board of the hazard's own site.
+pub proof fn every_hazard_has_a_row_at_its_site(inbox: Inbox, message: Message, hazard: Report) {
+  require inbox.has(message), says(message, hazard), hazard.change is :hazard(_, :present)
+  claim (any row in rows_at(inbox, message.site) { row.side.lists(hazard) })
+    or any later in inbox.decoded.messages { follows_up(later, hazard) }
+}
+
+pub proof fn no_dispute_is_of_another_site(inbox: Inbox, site: Name) {
+  claim every topic, sides in disputes(rows_at(inbox, site)) {
+    topic.site == site and every side in sides { side.site == site }
+  }
 }

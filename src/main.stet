@@ -215,9 +215,28 @@ fn receive(log: Path, file: Path?) -> u8 {
   exit_code
 }
 
-fn print_board(log: Path) { print(display.overview(log_file.load(log).inbox)) }
+fn print_board(log: Path) {
+  claim never uses files except [files.read]
+
+  print(display.overview(log_file.load(log).inbox))
+}
 
 fn print_site_board(log: Path, site: Name) -> u8 {
+  // It prints this site's board and nothing else, or exits with 1 if there's none. It changes no
+  // file.
+  claim never uses files except [files.read]
+  claim if succeeds {
+    any log_file.load(path) returned station {
+      is_answered = if display.site_overview(station.inbox, site) is some(text) {
+        result == 0 and io.write_stdout.calls.size == 1 and print(text) returned _
+      } else {
+        result == 1 and io.write_stdout never called
+      }
+
+      path == log and is_answered
+    }
+  }
+
   board = display.site_overview(log_file.load(log).inbox, site)
     else return complain(1, "no reports of {site}")
   print(board)
