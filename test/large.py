@@ -31,6 +31,10 @@ def exercise(size):
     return lines, {(s, v, f"{t}:{n}") for s, reports in standing.items() for t, n, v in reports}
 
 
+def cells(sites):
+    return [row.replace(",", "").replace("DISPUTED", "").split() for row in sites.splitlines()[1:]]
+
+
 lines, expected = exercise(100_000)
 first, rest = lines[0], lines[1:]
 rng.shuffle(rest)
@@ -41,6 +45,11 @@ assert run("receive", "hq.log", text="".join(rest)).endswith(f"\nNEED {first.spl
 run("receive", "hq.log", text=first)
 
 sites, _, held, request = run("board", "hq.log").split("\n\n")
-rows = [row.replace(",", "").replace("DISPUTED", "").split() for row in sites.splitlines()[1:]]
+rows = cells(sites)
 assert {(row[0], row[2], source) for row in rows for source in row[3:]} == expected
+assert (held, request) == ("HELD\n  none", "REQUEST\n  none\n")
+
+# Over a thousand other sites have names that begin with this one's.
+sites, _, held, request = run("board", "hq.log", "s1").split("\n\n")
+assert cells(sites) == [row for row in rows if row[0] == "S1"]
 assert (held, request) == ("HELD\n  none", "REQUEST\n  none\n")
