@@ -82,6 +82,37 @@ for DELTA, resend ALPHA:1-2
 **A silent team is listed only if it's named,** as Delta is here. A log knows only of the teams that
 sent its messages and acks, or are counted in them.
 
+## One site
+A team at the door of the mill asks what's known of it. Given a site, `board` leaves out the others.
+
+```console
+$ for station in alpha hq; do sitrep init $station.log $station; done
+$ sitrep write alpha.log mill-2 --access open
+ALPHA:1 MILL-2 A=OPEN *7D68
+$ sitrep write alpha.log mill --hazard gas
+ALPHA:2 MILL +GAS *862E
+$ sitrep receive hq.log alpha.log
+ALPHA:1 MILL-2 access open: new
+ALPHA:2 MILL hazard GAS present: new
+$ sitrep board hq.log mill
+SITES
+  MILL  hazard GAS  present  ALPHA:2
+
+DISAGREEMENTS
+  none
+
+HELD
+  none
+
+REQUEST
+  none
+$ sitrep board hq.log mil  # A mistyped name mustn't look like a safe building.
+sitrep: no reports of MIL
+```
+
+The request is the whole log's, since a missing message could be about any site. Warnings of shared
+call signs are all printed too.
+
 ## Commands
 | Command | What it does |
 |-|-|
@@ -145,6 +176,11 @@ These are proved for any parsed messages and acks, in calls that return unless a
   hazard that has arrived has a row, unless someone who had seen it has reported on it since. A held
   hazard is marked as awaiting context. A standing value is marked as disputed, and is among the
   disagreements, exactly when a different one stands too.
+- **One site's board.** It's laid out from exactly that site's standing reports, held hazards and
+  held messages, with the marks that they have on the whole board. So none of its rows or
+  disagreements is another site's. A site with any report gets a board, even if that report is held.
+  A name that's no message's site prints nothing on standard output, and exits with 1. Printing a
+  board, whole or for one site, changes no file, even if it fails.
 - **Order.** Arrival order, repeats and acks don't change which messages are held or which reports
   stand. A message is held exactly until all that its author had seen is decoded.
 - **`receive`.** Its news has a line for each report that has just been decoded, and for each hazard
@@ -184,6 +220,7 @@ The proofs stop at text and at the disk. These are only tested:
 - Turning rows and verdicts into words, sorting and laying them out, and the lines that say what a
   held message waits for. The same goes for the words and order of acks' and `unheard`'s lines, and
   that `unheard` prints no others.
+- That a site's board has the whole request and every warning.
 - That each command passes on the right options and input, and that its answer reaches the screen.
   For this and the wording, random exercises compare every character that the commands print and
   save with a model that has no counters. Shared call signs aren't in the model. Their text is
