@@ -167,33 +167,36 @@ doesn't stop forgery. An ack has `ACK`, its sender, counters that include its ow
   BUT NOT SHOWN. A run that's killed may not have shown them at all.
 
 ## What's proved and what's tested
-These are proved for any parsed messages and acks, in calls that return unless a failure is named:
+These rules are proved for any messages and acks, once they've been read from text. Each is about
+a command that succeeds, unless it names a failure.
+
+They all know a message by its call sign and number. So if two logs share a call sign and nobody has
+noticed, seeing or acknowledging one ALPHA:1 passes for seeing the other too (see Limits).
+
 - **The board.** A decoded report stands unless a decoded message that had seen it sets the same
-  field of the same site. Reports from a call sign that two logs are known to share always stand
-  (see Limits). "Had seen" and "the same field" are stated apart from the code, which is proved
-  to agree.
+  field of the same site. Reports from a call sign that's known to be shared always stand.
 - **Its rows.** They list every report that stands and every held hazard, and nothing else. So a
   hazard that has arrived has a row, unless someone who had seen it has reported on it since. A held
   hazard is marked as awaiting context. A standing value is marked as disputed, and is among the
   disagreements, exactly when a different one stands too.
-- **One site's board.** It's laid out from exactly that site's standing reports, held hazards and
-  held messages, with the marks that they have on the whole board. So none of its rows or
-  disagreements is another site's. A site with any report gets a board, even if that report is held.
-  A name that's no message's site prints nothing on standard output, and exits with 1. Printing a
-  board, whole or for one site, changes no file, even if it fails.
+- **One site's board.** The rows, disagreements and held messages that are picked for it are exactly
+  that site's, with the marks that they have on the whole board. Printing just those is only tested.
+  A site with any report gets a board, even if that report is held. For any other name, `board`
+  prints nothing on standard output, and exits with 1. Looking at a board, whole or for one site,
+  changes no file, even if it fails.
 - **Order.** Arrival order, repeats and acks don't change which messages are held or which reports
   stand. A message is held exactly until all that its author had seen is decoded.
-- **`receive`.** Its news has a line for each report that has just been decoded, and for each hazard
-  that has just been held. A report is compared with exactly those that stood on its field until
-  then. It corrects or confirms those that it replaces, and disagrees or agrees with the others. So
-  a value that's called corrected is off the board, and a different one that stays was called a
-  disagreement. If it has saved messages and fails to print their news, it writes a line to
-  standard error for each of their hazards. The news also has a line for each new ack.
-- **`write`.** A new message has every hazard that was found, each other finding that's a change, as
+- **`receive`.** It has a line for each report that it has just decoded, each hazard that it has
+  just held, and each new ack. A report corrects or confirms those that it replaces, and disagrees
+  or agrees with the others that stood on its field. So a value that's called corrected is off the
+  board, and a different one that stays is called a disagreement. But if a call sign is later found
+  to be shared, its corrected values come back, and `receive` only warns of the call sign. If it
+  saves messages and then can't print, it writes each of their hazards to standard error.
+- **`write`.** A new message has every hazard that you give, each other value that's a change, as
   NOTES.md defines it, and no other field. Those hazards have rows on every board that has the
-  message, until someone who had seen that very message reports on them. Its counters cover exactly
-  what its station has decoded, and no message in the log has its number. It's refused only if the
-  call sign is shared, or one of the station's own messages is missing or held. Nothing is printed
+  message, until someone who had seen it reports on them. Its counters cover exactly what your
+  station has decoded, and no message in your log has its number. It's refused only if your call
+  sign is known to be shared, or one of your own messages is missing or held. Nothing is printed
   until the log has been updated, and then just that message.
 - **Requests.** A request has exactly the messages that held ones had seen or saved acks count, and
   that haven't arrived. `resend`'s answer has each message that was asked for and that the log has,
@@ -201,14 +204,15 @@ These are proved for any parsed messages and acks, in calls that return unless a
 - **`ack`.** It has the station's call sign, counts exactly what's decoded, changes no file, and is
   refused just when `write` is. If you have a station's ack and your request is empty, you have
   every message that it had decoded, so long as no two messages share a number.
-- **`unheard`.** A station is listed for a present hazard on the board exactly when it hasn't
-  acknowledged that message, as NOTES.md defines it. So one that you name and haven't heard from is
-  listed for them all, whatever others say. What to resend is exactly those messages and all that
-  they had seen, less what it has acknowledged. Arrival order and repeats change neither.
-- **The log.** `init` never replaces one. An update keeps all that the file had, and adds a line for
-  each new message or ack that it's given, and for no other. A message that's written or parsed has
-  at least one field, none twice, and at most one counter for each other team, as its spelling
-  needs. An ack has at most one for each team.
+- **`unheard`.** Another station that the log knows of, or that you name, is listed for a present
+  hazard on the board exactly when it hasn't acknowledged that message, as NOTES.md defines it. So
+  one that you name and haven't heard from is listed for them all, whatever others say. What to
+  resend is exactly those messages and all that they had seen, less what it has acknowledged.
+  Arrival order and repeats change neither.
+- **The log.** `init` never replaces one. Saving keeps all that the file had, and adds a line for
+  each new message or ack, and no other line. A message that's written or received has at least one
+  field, none twice, and at most one counter for each other team. An ack has at most one for each
+  team.
 
 The proofs stop at text and at the disk. These are only tested:
 - Spelling and parsing messages, acks and requests, and so that a log reads back. Generated ones
@@ -220,12 +224,15 @@ The proofs stop at text and at the disk. These are only tested:
 - Turning rows and verdicts into words, sorting and laying them out, and the lines that say what a
   held message waits for. The same goes for the words and order of acks' and `unheard`'s lines, and
   that `unheard` prints no others.
-- That a site's board has the whole request and every warning.
+- That a printed board has all the rows, disagreements and held messages that were picked for it,
+  and no others, and that a site's has the whole request and every warning.
 - That each command passes on the right options and input, and that its answer reaches the screen.
   For this and the wording, random exercises compare every character that the commands print and
   save with a model that has no counters. Shared call signs aren't in the model. Their text is
   tested by examples, and for not depending on arrival order.
-- That a hazard is shown at once on a live feed, and even if the log is busy or can't be saved.
+- That a hazard is shown at once on a live feed, and that one that has been read is shown even if
+  the log is busy or can't be saved. One that arrives while `receive` is waiting for a busy log
+  should be shown too, but isn't until the log is free (bug 1 in REVIEWS.md).
 - That `receive` notices lost output, and then says that the messages are saved.
 - That `write` says what to resend if its output is lost, or it's run again.
 - The log's contents, with two commands at once, a kill, a power cut or a failing disk.
