@@ -69,3 +69,65 @@ count them as bugs.
   BLOCK-33.
 - **A shared call sign makes a crowded field slow.** With 12,000 of its reports on one field,
   `receive` took 27 s and 1.7 GB. With 100,000, `board` took 40 s, even for another site.
+
+## 2027-01-08, second review, at f5909db
+One more bug, a minor one. The code is the same as above, so bugs 1 and 2 are still open.
+
+### Tried
+- 400 random exercises run wholly through the commands, with losses, repeats and new call signs,
+  against a model that has no counters. `write` and the boards matched it. Acks, requests and resends
+  always brought every station to the same board.
+- Feeds from a simulated serial port, a socket, a named pipe and `tail`. Links that drop, signals,
+  1,500 lines a tenth of a second apart, and a file cut or replaced while it's read.
+- Odd options and requests, CR alone, UTF-16, 100,000 bad lines, slow outputs and a limit on file size.
+- 30 `init`s at once, and 120 writes at once through a log's name and a symbolic link to it.
+- 100,000 messages with full counters, and up to four live feeds into that log. None was lost. With
+  12 teams, each command run alone took under 3 s. With 50, `receive` took 3.5 s and 1.1 GB, where
+  README.md says "a second or two and about 350 MB".
+
+### Bugs
+**3. When a live feed fails, its last line is lost unseen if the line ending hadn't come.** Here a
+serial radio is unplugged. A TCP connection that's reset does the same.
+
+```python
+import os, pty, subprocess, time, tty
+radio, port = pty.openpty()
+tty.setraw(port)
+receive = subprocess.Popen(["sitrep", "receive", "hq.log"], stdin=port)
+os.write(radio, b"ALPHA:1 MILL +FIRE *2E94\nALPHA:2 MILL +GAS *862E")
+time.sleep(1)
+os.close(radio)
+receive.wait()
+```
+
+- Right answer: the gas is shown, either decoded or as a line that's left out, as it is when the same
+  feed closes cleanly. Rule 4 says that I see a hazard once its message arrives, and NOTES.md says
+  that a line that isn't a message is shown on standard error.
+- It did: showed the fire, said `standard input: the system reported an error`, and exited with 2.
+  It had read the gas, but neither showed nor saved it, and the request is empty. A line that's cut
+  short, such as `ALPHA:2 MILL +GAS *8`, isn't shown either.
+
+**More on bug 1: it needs no suspended command.** On the log of 100,000 messages from 12 teams, I ran
+several `receive`s, each fed a hazard every half second. The longest wait to see one, on either
+output, was 3 s with one feed, 5 s with two, 30 s with three and 49 s with four. With four, a `write`
+took 23 s.
+
+### For the owner to decide
+I saw each of these happen, and none is in the list above.
+
+- **A live feed whose lines end with CR alone shows and saves nothing,** and gives no warning while
+  it's open. At a clean end, it's all left out as one garbled line. Some radio modems end lines that
+  way. Should CR end a line?
+- **One garble that passes the check can silence a team.** HQ believes BLOCK-339 as BLOCK-33, and
+  Bravo resends the true message. HQ now takes BRAVO to be shared, and a fire that it had cleared
+  comes back DISPUTED. Once HQ relays BRAVO:2 to Bravo, Bravo can't write under that call sign.
+- **A message that's lost for good holds its team's later ones for good.** Nobody hears ALPHA:1, and
+  its line in Alpha's log is damaged. After the recovery that NOTES.md gives, ALPHA:2's "blocked" is
+  never shown, its gas can't be cleared, and HQ goes on requesting ALPHA:1.
+- **A call sign that's known to be shared doesn't lengthen the request.** With two ALPHA:2s and one
+  ALPHA:1, the request is "none", though the other radio's ALPHA:1 may never have arrived.
+- **`receive` announces an all-clear without a newer, held report of that hazard.** With
+  `ALPHA:3 MILL +GAS` held, it says `GAS cleared: corrects present (ALPHA:1)`. The board has both.
+- **A mistyped all-clear makes a safe-looking site.** `write alpha.log mil --clear gas` is sent with
+  no warning, and `board alpha.log mil` then says "cleared" while MILL has gas. Should `write` warn
+  when it clears a hazard that nobody has reported?
