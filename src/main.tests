@@ -74,6 +74,49 @@ test "a hazard that's found again disputes an all-clear that was on its way" wit
   })
 }
 
+test "blocked access that's found again disputes an open that was on its way" with scenarios {
+  with_logs(() => {
+    write_file("c", "# sitrep log of CHARLIE\nALPHA:1 MILL A=BLOCKED *3530\n")
+    found = run_command("write c mill --access blocked --search suspended")
+    expect found
+      == CommandResult { stdout: "CHARLIE:1 MILL A=BLOCKED S=SUSPENDED SEEN ALPHA:1 *10CB\n" }
+
+    open = "BRAVO:1 MILL A=OPEN SEEN ALPHA:1 *86C0\n"
+    expect run_command("receive c", open)
+      == CommandResult { stdout: "BRAVO:1 MILL access open: DISAGREES with blocked (CHARLIE:1)\n" }
+
+    _ = run_command("receive hq", "ALPHA:1 MILL A=BLOCKED *3530\n{open}{found.stdout}")
+    expect run_command("board hq").stdout.starts_with("""
+      SITES
+        MILL  access  blocked    CHARLIE:1  DISPUTED
+        MILL  access  open       BRAVO:1    DISPUTED
+        MILL  search  suspended  CHARLIE:1
+
+      DISAGREEMENTS
+      """)
+  })
+}
+
+test "write repeats limited access, but not open access, a search or an all-clear" with scenarios {
+  with_logs(() => {
+    write_file(
+      "a",
+      """
+        # sitrep log of ALPHA
+        ALPHA:1 MILL A=LIMITED -FIRE S=UNDERWAY *DC5F
+        ALPHA:2 BARN A=OPEN -GAS S=SUSPENDED *3557
+        """,
+    )
+    expect run_command("write a mill --access limited --clear fire --search underway")
+      == CommandResult { stdout: "ALPHA:3 MILL A=LIMITED *47AA\n" }
+    expect run_command("write a barn --access open --clear gas --search suspended") == refused(
+      0,
+      "nothing to send, since the board already shows that for BARN. "
+        + "If it wasn't heard, resend ALPHA:2",
+    )
+  })
+}
+
 test "write repeats a team's own hazard, but not its access or its all-clear" with scenarios {
   with_logs(() => {
     write_file("a", "# sitrep log of ALPHA\nALPHA:1 MILL A=BLOCKED -FIRE +GAS *24C0\n")
