@@ -99,7 +99,7 @@ pub fn View.is_acknowledged(self, at: Int, team: Str) -> Bool {
 }
 
 fn View.is_change(self, site: Site, finding: Finding) -> Bool {
-  if finding.value == "present" { return true }
+  if finding.value is "present" | "blocked" | "limited" { return true }
   standing = on_field(@standing(), site, finding.field)
   held = on_field(@entries(@held.keys()), site, finding.field)
   standing.is_empty() or (standing + held).any(entry => entry.finding != finding)

@@ -11,6 +11,15 @@ pub data Station { call_sign: Name, inbox: Inbox }
 // In both cases, a new message would claim to have seen some that this station never had.
 pub type Refusal = call_sign_shared | own_messages_missing
 
+// A finding that could get someone hurt if they never heard of it.
+pub spec fn is_warning(change: Change) -> Bool {
+  match change {
+    :access(access) => access != :open
+    :hazard(_, presence) => presence != :cleared
+    :search(_) => false
+  }
+}
+
 // The value stands, and no report on that field that stands or is held gives another.
 pub spec fn is_unchanged(inbox: Inbox, site: Name, change: Change) -> Bool {
   is_on_board = any report: Report {
@@ -113,10 +122,10 @@ pub fn Station.compose(self, site: Name, findings: [Change]) -> Message? {
     not is_among(message.id, @inbox.decoded.messages) and not is_among(message.id, @inbox.held)
   }
 
-  // Every hazard that's found is in the message, whatever the station already has.
+  // Every warning that's found is in the message, whatever the station already has.
   claim if succeeds {
     every change in findings {
-      if change is :hazard(_, :present) { result is some(message) and message.changes.has(change) }
+      if is_warning(change) { result is some(message) and message.changes.has(change) }
     }
   }
 
@@ -130,13 +139,12 @@ pub fn Station.compose(self, site: Name, findings: [Change]) -> Message? {
     }
   }
 
-  // It has each hazard and each other finding that's a change, and nothing else. If there's none,
+  // It has each warning and each other finding that's a change, and nothing else. If there's none,
   // there's no message.
   claim if succeeds {
     every change: Change {
       (result is some(message) and message.changes.has(change))
-        == (findings.has(change)
-          and (change is :hazard(_, :present) or not is_unchanged(@inbox, site, change)))
+        == (findings.has(change) and (is_warning(change) or not is_unchanged(@inbox, site, change)))
     }
   }
 
@@ -178,6 +186,24 @@ pub proof fn found_hazards_stay(
     and if message.id == hazard.source and reader.has(message) {
       (any row in site_rows(reader) { row.side.lists(hazard) })
         or any later in reader.decoded.messages { follows_up(later, hazard) }
+    }
+}
+
+// Any warning that a team finds has a row, under its new message, on every board that has decoded
+// that message, unless someone who had seen that very message has reported on its field since.
+pub proof fn found_warnings_stay(
+  author: Station,
+  findings: [Change],
+  warning: Report,
+  reader: Inbox,
+) {
+  require sets_each_field_once(findings)
+  require findings.has(warning.change), is_warning(warning.change)
+  require not author.inbox.is_shared(author.call_sign), not author.is_behind_itself()
+  claim author.compose(warning.site, findings) is some(message)
+    and if message.id == warning.source and reader.decoded.messages.has(message) {
+      (any row in site_rows(reader) { row.side.lists(warning) })
+        or any later in reader.decoded.messages { follows_up(later, warning) }
     }
 }
 
