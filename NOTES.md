@@ -17,8 +17,8 @@
 6. My message says exactly which reports I had decoded, and never reuses one of my numbers. This
    assumes that only this program changes my log.
 7. A line whose check doesn't match never reaches my board.
-8. Every hazard that I report is in my message, and only someone who had seen that message can clear
-   my report. The second part assumes what rules 1 and 6 do.
+8. Every hazard, and any blocked or limited access, that I report is in my message, and only someone
+   who had seen that message can replace my report. The second part assumes what rules 1 and 6 do.
 9. I see each hazard that `receive` has just saved, even if its output is lost. This doesn't cover a
    `receive` that's killed.
 10. The size of my board grows in step with the number of messages, however many are on one field.
@@ -52,9 +52,9 @@
   context, and a held message may be said to wait for one. Its request is the whole log's.
 - A held message counts as a report of its site, even if it has no hazard. That site's board then
   lists it under HELD, and may have "none" under SITES.
-- `write` leaves out access, search or an all-clear if its value is the only one that stands and no
-  held message differs. If that leaves nothing, it says so on standard error, uses no number and
-  exits with 0.
+- `write` leaves out open access, search or an all-clear if its value is the only one that stands
+  and no held message differs. If that leaves nothing, it says so on standard error, uses no number
+  and exits with 0.
 - If `write` has nothing to send, or its output is lost, it names the messages that `resend` would
   repeat. It never repeats one itself.
 - `write` and `ack` are refused, in the same words, if the log knows that its call sign is shared, or

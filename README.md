@@ -125,8 +125,8 @@ call signs are all printed too.
 | `ack LOG` | Prints an ack of all that the station has decoded. It uses no number, doesn't change the log, and is refused whenever `write` is. |
 | `unheard LOG [CALL-SIGN...]` | Shows who hasn't acknowledged each present hazard on the board, standing or held, and what to resend to them. That can include messages that this log lacks. |
 
-A fresh finding of a hazard counts as a change. So `write` sends every `--hazard`, under a new
-number, even if the board already shows it.
+A fresh finding of a hazard, or of blocked or limited access, counts as a change. So `write` always
+sends those, under a new number, even if the board already shows them.
 
 A station acknowledges its own messages, those that its acks count, and those that its messages had
 seen. A request names what saved acks count, as well as what held messages wait for.
@@ -192,12 +192,13 @@ noticed, seeing or acknowledging one ALPHA:1 passes for seeing the other too (se
   board, and a different one that stays is called a disagreement. But if a call sign is later found
   to be shared, its corrected values come back, and `receive` only warns of the call sign. If it
   saves messages and then can't print, it writes each of their hazards to standard error.
-- **`write`.** A new message has every hazard that you give, each other value that's a change, as
-  NOTES.md defines it, and no other field. Those hazards have rows on every board that has the
-  message, until someone who had seen it reports on them. Its counters cover exactly what your
-  station has decoded, and no message in your log has its number. It's refused only if your call
-  sign is known to be shared, or one of your own messages is missing or held. Nothing is printed
-  until the log has been updated, and then just that message.
+- **`write`.** A new message has every hazard and any blocked or limited access that you give, each
+  other value that's a change, as NOTES.md defines it, and no other field. Those hazards have rows
+  on every board that has the message, and that access on every board that has decoded it, until
+  someone who had seen it reports on them. Its counters cover exactly what your station has decoded,
+  and no message in your log has its number. It's refused only if your call sign is known to be
+  shared, or one of your own messages is missing or held. Nothing is printed until the log has been
+  updated, and then just that message.
 - **Requests.** A request has exactly the messages that held ones had seen or saved acks count, and
   that haven't arrived. `resend`'s answer has each message that was asked for and that the log has,
   once, and no other.

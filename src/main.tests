@@ -117,18 +117,20 @@ test "write repeats limited access, but not open access, a search or an all-clea
   })
 }
 
-test "write repeats a team's own hazard, but not its access or its all-clear" with scenarios {
+test "write repeats a team's own hazard and blocked access, but not its all-clear" with scenarios {
   with_logs(() => {
     write_file("a", "# sitrep log of ALPHA\nALPHA:1 MILL A=BLOCKED -FIRE +GAS *24C0\n")
     expect run_command("write a mill --access blocked --clear fire --hazard gas")
-      == CommandResult { stdout: "ALPHA:2 MILL +GAS *862E\n" }
-    expect run_command("write a mill --access blocked --clear fire") == refused(
+      == CommandResult { stdout: "ALPHA:2 MILL A=BLOCKED +GAS *80D8\n" }
+    expect run_command("write a mill --access blocked --clear fire")
+      == CommandResult { stdout: "ALPHA:3 MILL A=BLOCKED *7559\n" }
+    expect run_command("write a mill --clear fire") == refused(
       0,
       "nothing to send, since the board already shows that for MILL. "
         + "If it wasn't heard, resend ALPHA:1",
     )
     expect run_command("write a mill --hazard gas")
-      == CommandResult { stdout: "ALPHA:3 MILL +GAS *5E67\n" }
+      == CommandResult { stdout: "ALPHA:4 MILL +GAS *77DA\n" }
   })
 }
 
@@ -205,23 +207,23 @@ test "a message whose output was lost keeps its number" with scenarios {
 
 test "a write whose output was lost says what to resend, and so does its retry" with scenarios {
   with_logs(() => {
-    process = start_command("write a mill --access blocked")
+    process = start_command("write a mill --access open")
     process.close_output()
     expect process.wait_for_exit(1m) == 3
-    expect run_command("write a mill --access blocked").stderr.contains("resend A:1\n")
+    expect run_command("write a mill --access open").stderr.contains("resend A:1\n")
     expect process.stderr().contains("resend A:1\n")
   })
 }
 
-test "the retry of a lost write sends its hazard, which gets the rest requested" with scenarios {
+test "the retry of a lost write sends its warnings, which gets the rest requested" with scenarios {
   with_logs(() => {
-    process = start_command("write a mill --access blocked --hazard gas")
+    process = start_command("write a mill --access blocked --hazard gas --search suspended")
     process.close_output()
     expect process.wait_for_exit(1m) == 3
     expect process.stderr().contains("resend A:1\n")
 
-    retry = run_command("write a mill --access blocked --hazard gas")
-    expect retry == CommandResult { stdout: lines(["A:2 MILL +GAS"]) }
+    retry = run_command("write a mill --access blocked --hazard gas --search suspended")
+    expect retry == CommandResult { stdout: lines(["A:2 MILL A=BLOCKED +GAS"]) }
     expect run_command("receive hq", retry.stdout).stdout
       .ends_with("A:2 MILL hazard GAS present: AWAITING CONTEXT\nNEED A:1\n")
   })
@@ -240,14 +242,17 @@ test "however a write is interrupted, trying again gets its findings on the air"
     var on_air = ""
     simulate(() => {
       on_air += run_command("write a mill --hazard gas").stdout
-      on_air += run_command("write a mill --access blocked").stdout
+      on_air += run_command("write a mill --access blocked --search suspended").stdout
     })
 
-    on_air += sent_by_following_advice("write a mill --hazard gas --access blocked")
+    on_air += sent_by_following_advice(
+      "write a mill --hazard gas --access blocked --search suspended"
+    )
     _ = run_command("receive hq", on_air)
     need = run_command("request hq").stdout
     if not need.is_empty() { on_air += run_command("resend a {need.trim()}").stdout }
     expect on_air.contains("+GAS") and on_air.contains("A=BLOCKED")
+    expect on_air.contains("S=SUSPENDED")
   })
 }
 

@@ -106,8 +106,8 @@ fn is_news(board: Board, held: [Message], site: Name, change: Change) -> Bool {
   })
 }
 
-// Returns the station's next message, or none if there's nothing to send. A hazard is sent even if
-// it isn't news, or an all-clear that's still on its way would replace it with no dispute.
+// Returns the station's next message, or none if there's nothing to send. A warning is sent even if
+// it isn't news, or an all-clear or an "open" that's on its way would replace it with no dispute.
 pub fn Station.compose(self, site: Name, findings: [Change]) -> Message? {
   proved require sets_each_field_once(findings)
 
@@ -164,7 +164,8 @@ pub fn Station.compose(self, site: Name, findings: [Change]) -> Message? {
   id = @next_id()
   board = Board.of(@inbox)
   changes = findings.filter(change => {
-    change is :hazard(_, :present) or is_news(board, @inbox.held, site, change)
+    change is :hazard(_, :present) | :access(:blocked | :limited)
+      or is_news(board, @inbox.held, site, change)
   })
 
   if changes.is_empty() { return none }

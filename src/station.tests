@@ -12,7 +12,7 @@ test "the counters cover what's decoded, and not what's held" {
   expect sent(bodies, "A=OPEN") == sample("A:2 X A=OPEN SEEN B:2 C:1")
 }
 
-test "access, search and all-clears are sent only if they've changed" {
+test "open access, search and all-clears are sent only if they've changed" {
   expect sent(["B:1 X A=OPEN +GAS"], "A=OPEN -GAS") == sample("A:1 X -GAS SEEN B:1")
   expect sent(["B:1 X A=OPEN -GAS S=PENDING"], "A=OPEN -GAS S=PENDING") is none
 }
@@ -20,6 +20,12 @@ test "access, search and all-clears are sent only if they've changed" {
 test "a hazard is sent again, whoever reported it" {
   expect sent(["B:1 X A=OPEN +GAS"], "A=OPEN +GAS") == sample("A:1 X +GAS SEEN B:1")
   expect sent(["A:1 X +FIRE +GAS"], "+FIRE +GAS") == sample("A:2 X +FIRE +GAS")
+}
+
+test "blocked or limited access is sent again, whoever reported it" {
+  access = each("A=BLOCKED", "A=LIMITED")
+  expect sent(["B:1 X {access} -GAS"], "{access} -GAS") == sample("A:1 X {access} SEEN B:1")
+  expect sent(["A:1 X {access}"], access) == sample("A:2 X {access}")
 }
 
 test "taking one side of a dispute is a change" {
