@@ -704,6 +704,42 @@ test "on a live feed, a hazard is shown at once, and other commands can use the 
   })
 }
 
+test "a live line that ends with CR alone is shown and saved as it arrives" with scenarios {
+  with_logs(() => {
+    feed = start_command("receive hq")
+    feed.type_text("ALPHA:1 MILL +FIRE *2E94\r")
+    expect becomes_true(1s, () => feed.stdout() == "ALPHA:1 MILL hazard FIRE present: new\n")
+    feed.type_text("ALPHA:2 MILL +GAS *862E\r")
+    expect becomes_true(1s, () => feed.stdout().ends_with("ALPHA:2 MILL hazard GAS present: new\n"))
+    expect read_file("hq")
+      == "# sitrep log of HQ\nALPHA:1 MILL +FIRE *2E94\nALPHA:2 MILL +GAS *862E\n"
+    feed.close_input()
+    expect feed.wait_for_exit(1s) == 0
+  })
+}
+
+test "a line ends at LF, CR or CR LF, which counts as one ending" with scenarios {
+  with_logs(() => {
+    (fire, gas) = ("ALPHA:1 MILL +FIRE *2E94", "ALPHA:2 MILL +GAS *862E")
+    news = "ALPHA:1 MILL hazard FIRE present: new\nALPHA:2 MILL hazard GAS present: new\n"
+    expect run_command("receive hq", "{fire}\r{gas}\rACK BRAVO SEEN ALPHA:3 *D29B\r")
+      == CommandResult { stdout: "{news}BRAVO acknowledges ALPHA:3\nNEED ALPHA:3\n" }
+
+    write_file("radio", "# radio check, 5*5\r{fire}\r\n\rsay again\r{gas}\n")
+    expect run_command("receive b radio") == CommandResult {
+      ..refused(1, "line 4 is left out: {wire.Problem.no_check.reason}: say again"),
+      stdout: news,
+    }
+  })
+}
+
+test "CR alone doesn't end a line of a station's own log" with scenarios {
+  with_logs(() => {
+    write_file("a", "# sitrep log of A\n{line("A:1 MILL +GAS")}\r{line("A:2 MILL -GAS")}\n")
+    expect run_command("board a") == refused(2, "line 2 of the log is damaged")
+  })
+}
+
 test "a feed that never pauses doesn't keep a hazard waiting" with scenarios {
   with_logs(() => {
     feed = start_command("receive hq")
