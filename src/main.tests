@@ -7,6 +7,7 @@ import server/scenarios {
 import ./commands { check_exercise }
 import ./drafts { MessageDraft }
 import ./samples { garblings, line, sample }
+import ./transcripts
 
 // Runs a test's commands on a machine that has the empty logs `a`, `b` and `hq`, and a transcript.
 fn with_logs(scene: fn()) {
@@ -731,6 +732,16 @@ test "a line ends at LF, CR or CR LF, which counts as one ending" with scenarios
       stdout: news,
     }
   })
+}
+
+test "receive accounts for every line of a file" (seed: u64) with scenarios {
+  with_logs(() => transcripts.check_file(seed))
+}
+
+test "receive accounts for every line of a live feed as it ends, in whatever pieces it comes" (
+  seed: u64,
+) with scenarios {
+  with_logs(() => transcripts.check_live_feed(seed))
 }
 
 test "CR alone doesn't end a line of a station's own log" with scenarios {
