@@ -74,6 +74,8 @@
 - What `unheard` says to resend is the messages for which a station is listed, and all that those
   had seen, less what it has acknowledged. Where two messages share a number, it follows the
   counters only of those that report a hazard.
+- In what `receive` takes in, a line ends at LF, CR or CR LF. CR LF is one ending, even if its LF
+  comes late, and a line never waits for that LF. In a station's own log, CR alone ends no line.
 - `receive` passes over blank lines, remarks and requests. It shows any other line that isn't a
   message or an ack on standard error, and keeps the rest.
 - A remark begins with `#`, and has no check such as `*1A2B`. So `#` can't hide a message, on the

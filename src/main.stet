@@ -3,9 +3,9 @@ import cli
 import io
 import printf
 import system
-import tasks
 import ./display
 import ./inbox { Inbox, Receipt }
+import ./line_reader { LineReader }
 import ./log_file
 import ./message {
   Access, Change, Message, Name, Search, parse_name, repeated_field, sets_each_field_once,
@@ -174,35 +174,17 @@ fn parse_radio_line(line: [u8]) -> Transmission? {
   if wire.is_remark(line) or request.is_request(line) { none } else { wire.parse(line) }
 }
 
-// Each batch reads and saves the whole log, so a backlog has to come in a few large ones. But a
-// hazard on a live feed mustn't wait for the next line.
-const gathering_time = 100ms
-
-// Waits for a line, and returns it with those that soon follow. A file is one batch.
-fn read_batch(edit input: io.Reader) -> List<List<u8>>? {
-  var lines: List<List<u8>> = [try input.read_line()]
-  limit = if input.size() is none { gathering_time } else { forever }
-
-  // Time may run out, which loses nothing. Any other failure comes again at the next read.
-  tasks.limit_waits(limit, () => {
-    while input.read_line() is some(line) { lines.push(line) }
-  }) catch _ {}
-
-  lines
-}
-
 // A bad line doesn't hold up the others. It's shown, since a person may still make out a hazard.
 fn receive(log: Path, file: Path?) -> u8 {
   _ = log_file.load(log)  // Find a mistyped log now, and not when the first message comes.
-  var input = io.reader_or_stdin(file)
-  var line_number = 0, exit_code: u8 = 0
-  while read_batch(edit input) is some(lines) {
+  var input = LineReader(io.reader_or_stdin(file))
+  var exit_code: u8 = 0
+  while input.read_batch() is some(lines) {
     var heard = Traffic {}
     for line in lines {
-      line_number += 1
-      parsed = parse_radio_line(line) catch problem {
-        shown = printf.replace_control_chars(line.utf8_lossy())
-        exit_code = complain(1, "line {line_number} is left out: {problem.reason}: {shown}")
+      parsed = parse_radio_line(line.text) catch problem {
+        shown = printf.replace_control_chars(line.text.utf8_lossy())
+        exit_code = complain(1, "line {line.number} is left out: {problem.reason}: {shown}")
         continue
       }
 

@@ -1,0 +1,62 @@
+// Reads the lines of a transcript or a live feed, in batches. A line ends at LF, CR or CR LF.
+import io
+import tasks
+
+// Each batch reads and saves the whole log, so a backlog has to come in a few large ones. But a
+// hazard on a live feed mustn't wait for the next line.
+const gathering_time = 100ms
+
+const byte_order_mark = "\u{feff}"
+
+pub data Line { number: Int, text: List<u8> }
+
+pub type LineReader {
+  input: io.Reader,
+  batch: List<Line> = [],
+  unfinished: Line = Line { number: 1, text: [] },
+  is_after_cr: Bool = false,
+  has_ended: Bool = false,
+}
+
+pub fn LineReader.new(take input: io.Reader) -> LineReader { LineReader { input } }
+
+fn LineReader.end_line(edit self) {
+  var line = replace(edit @unfinished, Line { number: @unfinished.number + 1, text: [] })
+  if line.number == 1 and line.text.starts_with(byte_order_mark) {
+    line.text.remove_range(0, byte_order_mark.size)
+  }
+
+  @batch.push(line)
+}
+
+// A CR ends its line at once, since an LF may never follow it.
+fn LineReader.add(edit self, chunk: [u8]) {
+  for byte in chunk {
+    match byte {
+      '\n' if @is_after_cr => {}
+      '\n' | '\r' => @end_line()
+      else => @unfinished.text.push(byte)
+    }
+
+    @is_after_cr = byte == '\r'
+  }
+}
+
+fn LineReader.read_chunk(edit self) {
+  if @input.next() is some(chunk) { return @add(chunk) }
+  @has_ended = true
+  if not @unfinished.text.is_empty() { @end_line() }
+}
+
+// Waits for a line, and returns it with those that soon follow. A file is one batch.
+pub fn LineReader.read_batch(edit self) -> List<Line>? {
+  while @batch.is_empty() and not @has_ended { @read_chunk() }
+  limit = if @input.size() is none { gathering_time } else { forever }
+
+  // Time may run out, which loses nothing. Any other failure comes again at the next read.
+  tasks.limit_waits(limit, () => {
+    while not @has_ended { @read_chunk() }
+  }) catch _ {}
+
+  if @batch.is_empty() { none } else { replace(edit @batch, []) }
+}
