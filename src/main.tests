@@ -9,7 +9,22 @@ import ./drafts { MessageDraft }
 import ./samples { garblings, line, sample }
 import ./transcripts
 
+// Standard input that fails where it would have closed, as a serial link does when it drops.
+type BadLink {}
+
+BadLink is Stdin {
+  forward read, open_file, stat_file
+
+  fn read_into(self, edit into: [u8]) -> Stdin.read_into {
+    match Stdin.read_into(edit into) {
+      :closed => :failed(:other)
+      outcome => outcome
+    }
+  }
+}
+
 // Runs a test's commands on a machine that has the empty logs `a`, `b` and `hq`, and a transcript.
+// The program `bad-link` is main with a BadLink.
 fn with_logs(scene: fn()) {
   scenarios.run(
     main,
@@ -20,6 +35,7 @@ fn with_logs(scene: fn()) {
       ("hq", "# sitrep log of HQ\n"),
       ("radio", lines(["B:1 MILL +GAS", "B:3 MILL +FIRE", "ACK C SEEN B:4"])),
     ],
+    other_programs: _ => with Stdin = BadLink {} { main() },
     scene,
   )
 }
@@ -742,6 +758,28 @@ test "receive accounts for every line of a live feed as it ends, in whatever pie
   seed: u64,
 ) with scenarios {
   with_logs(() => transcripts.check_live_feed(seed))
+}
+
+test "a feed that fails has its last line saved, before the error is reported" with scenarios {
+  with_logs(() => {
+    heard = "ALPHA:1 MILL +FIRE *2E94\nALPHA:2 MILL +GAS *862E"
+    expect run_command("receive hq", heard, program: "bad-link") == CommandResult {
+      ..refused(2, "standard input: the system reported an error"),
+      stdout: "ALPHA:1 MILL hazard FIRE present: new\nALPHA:2 MILL hazard GAS present: new\n",
+    }
+
+    expect read_file("hq") == "# sitrep log of HQ\n{heard}\n"
+  })
+}
+
+test "a line that a failing feed cuts short is shown as left out" with scenarios {
+  with_logs(() => {
+    expect run_command("receive hq", "ALPHA:2 MILL +GAS *8", program: "bad-link") == CommandResult {
+      exit_code: 2,
+      stderr: "sitrep: line 1 is left out: {wire.Problem.wrong_check.reason}: ALPHA:2 MILL +GAS *8\n"
+        + "sitrep: standard input: the system reported an error\n",
+    }
+  })
 }
 
 test "CR alone doesn't end a line of a station's own log" with scenarios {
