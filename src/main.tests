@@ -754,10 +754,11 @@ test "receive accounts for every line of a file" (seed: u64) with scenarios {
   with_logs(() => transcripts.check_file(seed))
 }
 
-test "receive accounts for every line of a live feed as it ends, in whatever pieces it comes" (
+test "receive accounts for every line of a live feed at once, however the feed ends" (
   seed: u64,
+  end: transcripts.End,
 ) with scenarios {
-  with_logs(() => transcripts.check_live_feed(seed))
+  with_logs(() => transcripts.check_live_feed(seed, end))
 }
 
 test "a feed that fails has its last line saved, before the error is reported" with scenarios {

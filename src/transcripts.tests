@@ -11,6 +11,12 @@ data Line { text: Text, fate: Fate, whole_at: Int }
 
 data Transcript { text: Text, lines: List<Line> = [] }
 
+// How a live feed ends. The scene has to have these programs.
+pub table End | program: Str | error: Str {
+  closed      | "main"       | ""
+  dropped     | "bad-link"   | "sitrep: standard input: the system reported an error\n"
+}
+
 const no_check = "it doesn't end with a check such as *1A2B, so it may be cut short"
 const wrong_check = "its check doesn't match, so it was garbled"
 
@@ -88,10 +94,10 @@ pub fn check_file(seed: u64) {
   expect exit_code == transcript.exit_code()
 }
 
-pub fn check_live_feed(seed: u64) {
+pub fn check_live_feed(seed: u64, end: End) {
   var rng = random.new(seed), sent = 0
   transcript = random_transcript(edit rng)
-  feed = start_command("receive hq")
+  feed = start_command("receive hq", program: end.program)
   while sent < transcript.text.size {
     cut = transcript.random_cut(edit rng, sent)
     feed.type_bytes(transcript.text.bytes[sent..cut])
@@ -107,6 +113,7 @@ pub fn check_live_feed(seed: u64) {
 
   feed.close_input()
   exit_code = feed.wait_for_exit(1s)
-  expect_fates(transcript.lines, feed.stdout(), feed.stderr())
-  expect exit_code == transcript.exit_code()
+  expect feed.stderr().ends_with(end.error)
+  expect_fates(transcript.lines, feed.stdout(), feed.stderr().trim_suffix(end.error))
+  expect exit_code == if end is :dropped { 2 } else { transcript.exit_code() }
 }
