@@ -32,6 +32,8 @@
     other site's.
 15. Looking at a board, whole or for one site, never changes my log.
 16. A mistyped name never passes for a safe building: a site with no reports gets no board.
+17. Every line that `receive` reads is taken as a message or an ack, or shown as left out, unless
+    it's blank, a remark or a request. That's so however its lines or its feed end.
 
 ## Other rules
 - Call signs, sites and hazards use A to Z, digits and hyphens, and can't begin with a hyphen. Case
@@ -81,6 +83,8 @@
 - A remark begins with `#`, and has no check such as `*1A2B`. So `#` can't hide a message, on the
   air or in a log.
 - On a live feed, `receive` gathers lines for a tenth of a second before it shows them.
+- If a feed fails, `receive` treats what had arrived as if the feed had closed, even a line with no
+  ending. Then it reports the error, and exits with 2.
 - If `receive` can't save what it has read, it shows those messages' hazards on standard error, marked
   MAY NOT BE SAVED, and exits with 2. If another command has the log for more than a second, it
   shows them in the same way, and goes on waiting.

@@ -16,6 +16,7 @@ pub type LineReader {
   unfinished: Line = Line { number: 1, text: [] },
   is_after_cr: Bool = false,
   has_ended: Bool = false,
+  pub readonly failure: io.Error? = none,  // Why the input ended, unless it closed cleanly.
 }
 
 pub fn LineReader.new(take input: io.Reader) -> LineReader { LineReader { input } }
@@ -42,8 +43,15 @@ fn LineReader.add(edit self, chunk: [u8]) {
   }
 }
 
+// Input that fails has ended, just as if it had closed. So this fails only if time runs out.
 fn LineReader.read_chunk(edit self) {
-  if @input.next() is some(chunk) { return @add(chunk) }
+  next = @input.next() catch e {
+    if tasks.is_canceled() { fail e }
+    @failure = e
+    none
+  }
+
+  if next is some(chunk) { return @add(chunk) }
   @has_ended = true
   if not @unfinished.text.is_empty() { @end_line() }
 }
@@ -53,7 +61,7 @@ pub fn LineReader.read_batch(edit self) -> List<Line>? {
   while @batch.is_empty() and not @has_ended { @read_chunk() }
   limit = if @input.size() is none { gathering_time } else { forever }
 
-  // Time may run out, which loses nothing. Any other failure comes again at the next read.
+  // Time may run out, which loses nothing.
   tasks.limit_waits(limit, () => {
     while not @has_ended { @read_chunk() }
   }) catch _ {}

@@ -194,6 +194,7 @@ fn receive(log: Path, file: Path?) -> u8 {
     if heard.count() > 0 { receive_traffic(log, heard) }
   }
 
+  if input.failure is some(error) { fail error }
   exit_code
 }
 
