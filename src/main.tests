@@ -1,5 +1,6 @@
 // These tests run the real main on a simulated machine.
 import sim
+import tasks
 import server/scenarios {
   CommandResult, becomes_true, check_all_or_nothing, check_concurrent, read_file, run_command,
   start_command, write_file,
@@ -23,8 +24,27 @@ BadLink is Stdin {
   }
 }
 
+fn keep_log_busy(log: Path) -> u8 {
+  _ = log_file.add(log, forever, _ => {
+    _ = tasks.sleep(forever)
+    Traffic {}
+  }) catch _ {
+    return 1
+  }
+
+  0
+}
+
+// `bad-link` is main with a BadLink, and `stuck` has HQ's log until it's killed.
+fn other_program(name: Str) -> u8 {
+  match name {
+    "bad-link" => with Stdin = BadLink {} { main() }
+    "stuck" => keep_log_busy("hq")
+    else => scenarios.no_other_programs(name)
+  }
+}
+
 // Runs a test's commands on a machine that has the empty logs `a`, `b` and `hq`, and a transcript.
-// The program `bad-link` is main with a BadLink.
 fn with_logs(scene: fn()) {
   scenarios.run(
     main,
@@ -35,7 +55,7 @@ fn with_logs(scene: fn()) {
       ("hq", "# sitrep log of HQ\n"),
       ("radio", lines(["B:1 MILL +GAS", "B:3 MILL +FIRE", "ACK C SEEN B:4"])),
     ],
-    other_programs: _ => with Stdin = BadLink {} { main() },
+    other_programs: other_program,
     scene,
   )
 }
@@ -870,6 +890,32 @@ test "a hazard is shown while another command is stuck, and saved afterward" wit
     expect feed.stdout().contains("A:2 MILL hazard GAS present: AWAITING CONTEXT")
     expect run_command("resend hq A:1- HQ:1-").stdout
       == lines(["A:2 MILL +GAS", "HQ:1 BARN A=OPEN"])
+  })
+}
+
+test "a live feed's later hazard is shown while the log is still busy" with scenarios {
+  with_logs(() => {
+    stuck = start_command("", program: "stuck")
+    scenarios.wait(1s)
+    feed = start_command("receive hq")
+    feed.type_text("ALPHA:1 MILL +FIRE *2E94\n")
+    scenarios.wait(3s)
+    feed.type_text("ALPHA:2 MILL +GAS *862E\n")
+    scenarios.wait(1s)
+    expect feed.stdout() == ""
+    expect feed.stderr()
+      == "sitrep: ALPHA:1 MILL hazard FIRE present: MAY NOT BE SAVED\n"
+        + "sitrep: ALPHA:2 MILL hazard GAS present: MAY NOT BE SAVED\n"
+
+    scenarios.wait(5s)
+    stuck.signal(:kill)
+    scenarios.wait(1s)
+    expect feed.stdout()
+      == "ALPHA:1 MILL hazard FIRE present: new\nALPHA:2 MILL hazard GAS present: new\n"
+    expect read_file("hq")
+      == "# sitrep log of HQ\nALPHA:1 MILL +FIRE *2E94\nALPHA:2 MILL +GAS *862E\n"
+    feed.close_input()
+    expect feed.wait_for_exit(1s) == 0
   })
 }
 
