@@ -176,6 +176,9 @@ fn parse_radio_line(line: [u8]) -> Transmission? {
 
 // A bad line doesn't hold up the others. It's shown, since a person may still make out a hazard.
 fn receive(log: Path, file: Path?) -> u8 {
+  // It never waits long for another command while more lines could arrive.
+  claim before io.update(wait: wait) { wait <= 1s or LineReader.read_batch returned none }
+
   _ = log_file.load(log)  // Find a mistyped log now, and not when the first message comes.
   var input = LineReader(io.reader_or_stdin(file))
   var exit_code: u8 = 0

@@ -919,6 +919,38 @@ test "a live feed's later hazard is shown while the log is still busy" with scen
   })
 }
 
+test "however the log is kept busy, each hazard is soon shown, and all is saved in the end" (
+  seed: u64,
+  end: transcripts.End,
+) with scenarios {
+  with_logs(() => transcripts.check_busy_log(seed, end))
+}
+
+test "two busy spells in a row don't keep a hazard waiting twice as long" with scenarios {
+  with_logs(() => {
+    first = start_command("", program: "stuck")
+    scenarios.wait(1s)
+    feed = start_command("receive hq")
+    feed.type_text(lines(["A:1 MILL A=OPEN"]))
+    scenarios.wait(200ms)
+    feed.type_text(lines(["A:2 MILL +GAS"]))
+    scenarios.wait(700ms)
+    first.signal(:kill)
+    for _ in 0..20 {
+      if feed.stdout().is_empty() { scenarios.wait(10ms) }
+    }
+
+    expect feed.stdout() == "A:1 MILL access open: new\n"
+
+    second = start_command("", program: "stuck")
+    scenarios.wait(500ms)
+    expect feed.stderr() == "sitrep: A:2 MILL hazard GAS present: MAY NOT BE SAVED\n"
+    second.signal(:kill)
+    feed.close_input()
+    expect feed.wait_for_exit(1s) == 0
+  })
+}
+
 test "every command prints and saves what the model does" (seed: u64) with scenarios {
   scenarios.run(main, autostart: false, () => check_exercise(seed))
 }

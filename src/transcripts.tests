@@ -1,7 +1,9 @@
 // Gives `receive` transcripts with every kind of line and ending, and checks that it accounts for
 // each line: saved and shown, shown as left out under its number, or passed over.
 import random
-import server/scenarios { CommandResult, read_file, run_command, start_command, write_file }
+import server/scenarios {
+  CommandResult, HostProcess, read_file, run_command, start_command, write_file,
+}
 import ./samples
 
 type Fate = saved(news: Text) | left_out(reason: Text) | passed_over
@@ -85,6 +87,30 @@ fn Transcript.random_cut(self, edit rng: random.Rng, start: Int) -> Int {
     + if rng.below(2) == 0 and rest.find('\r') is some(at) { at } else { rng.below(rest.size) }
 }
 
+// If the log was busy, standard error may also have each hazard once, and tell of a long wait.
+fn Transcript.expect_end(self, feed: HostProcess, end: End, was_busy: Bool) {
+  expect feed.wait_for_exit(1s) == if end is :dropped { 2 } else { @exit_code() }
+  var stderr = feed.stderr()
+    .lines()
+    .filter(line => not (was_busy and line.starts_with("waiting for the lock on hq")))
+    .map(line => "{line}\n")
+    .join("")
+  expect stderr.ends_with(end.error)
+  for hazard in hazards(@lines) {
+    warning = "sitrep: {hazard}: MAY NOT BE SAVED\n"
+    if was_busy and stderr.cut_text(warning) is (start, some(rest)) { stderr = start + rest }
+  }
+
+  expect_fates(@lines, feed.stdout(), stderr.trim_suffix(end.error))
+}
+
+fn hazards(lines: [Line]) -> List<Text> {
+  lines.filter_map(line => match line.fate {
+    :saved(news) if news.contains("hazard") => Text(news.trim_suffix(": new"))
+    else => none
+  })
+}
+
 pub fn check_file(seed: u64) {
   var rng = random.new(seed)
   transcript = random_transcript(edit rng)
@@ -112,8 +138,39 @@ pub fn check_live_feed(seed: u64, end: End) {
   }
 
   feed.close_input()
-  exit_code = feed.wait_for_exit(1s)
-  expect feed.stderr().ends_with(end.error)
-  expect_fates(transcript.lines, feed.stdout(), feed.stderr().trim_suffix(end.error))
-  expect exit_code == if end is :dropped { 2 } else { transcript.exit_code() }
+  transcript.expect_end(feed, end, was_busy: false)
+}
+
+// Other commands take and leave the log at random, for a moment or for a long time.
+pub fn check_busy_log(seed: u64, end: End) {
+  var rng = random.new(seed), sent = 0
+  transcript = random_transcript(edit rng)
+  feed = start_command("receive hq", program: end.program)
+  var stuck = start_command("", program: "stuck")
+  while sent < transcript.text.size {
+    cut = transcript.random_cut(edit rng, sent)
+    feed.type_bytes(transcript.text.bytes[sent..cut])
+    sent = cut
+    deadline = Clock.monotonic() + 1500ms
+    scenarios.wait(Duration.from_ms(rng.below(1200)))
+    if rng.below(4) == 0 {
+      stuck.signal(:kill)
+      scenarios.wait(Duration.from_ms(rng.below(250)))
+      stuck = start_command("", program: "stuck")
+    }
+
+    if rng.below(3) == 0 { continue }
+    scenarios.wait(deadline - Clock.monotonic())
+    shown = feed.stdout() + feed.stderr()
+    for hazard in hazards(transcript.lines.filter(line => line.whole_at <= sent)) {
+      expect shown.contains(hazard)
+    }
+
+    if rng.below(8) == 0 { scenarios.wait(20s) }
+  }
+
+  feed.close_input()
+  scenarios.wait(Duration.from_ms(rng.below(3000)))
+  stuck.signal(:kill)
+  transcript.expect_end(feed, end, was_busy: true)
 }
