@@ -11,7 +11,8 @@
 2. The same messages and acks give me the same board and `unheard`, in whatever order and however
    often they arrive.
 3. A message is held until every report that its author had seen is decoded, and no longer.
-4. I see a hazard as soon as its message arrives, even if that message is held.
+4. I see a hazard as soon as its message arrives, even if that message is held, and however long
+   another command has my log.
 5. My request names every missing message that a held one depends on or a saved ack counts, and
    nothing else.
 6. My message says exactly which reports I had decoded, and never reuses one of my numbers. This
@@ -85,9 +86,12 @@
 - On a live feed, `receive` gathers lines for a tenth of a second before it shows them.
 - If a feed fails, `receive` treats what had arrived as if the feed had closed, even a line with no
   ending. Then it reports the error, and exits with 2.
-- If `receive` can't save what it has read, it shows those messages' hazards on standard error, marked
-  MAY NOT BE SAVED, and exits with 2. If another command has the log for more than a second, it
-  shows them in the same way, and goes on waiting.
+- If `receive` can't save what it has read, it shows those messages' hazards on standard error,
+  marked MAY NOT BE SAVED, and exits with 2.
+- If another command has the log for a second, counting the time that the last save took, `receive`
+  shows the hazards in the same way, and then each later one as it arrives, even a repeat. After ten
+  more seconds it says what it's waiting for. Once the log is free, it saves all that arrived
+  together, and prints its news.
 - If `receive` saves messages and then loses its output, it shows their hazards on standard error,
   marked SAVED BUT NOT SHOWN, even one that has since been cleared. It says there that the messages
   are saved and that `board` shows them, and exits with 3. A retry counts them as repeats. If it had

@@ -231,9 +231,11 @@ The proofs stop at text and at the disk. These are only tested:
   For this and the wording, random exercises compare every character that the commands print and
   save with a model that has no counters. Shared call signs aren't in the model. Their text is
   tested by examples, and for not depending on arrival order.
-- That a hazard is shown at once on a live feed, and that one that has been read is shown even if
-  the log is busy or can't be saved. One that arrives while `receive` is waiting for a busy log
-  should be shown too, but isn't until the log is free (bug 1 in REVIEWS.md).
+- That `receive` takes each line as a message or an ack, or shows it as left out, unless it's blank,
+  a remark or a request. Generated feeds have every line ending, come in any pieces, and close or
+  fail.
+- That a hazard is shown at once on a live feed, within about a second however long the log is busy,
+  and even if it can't be saved. That all that arrived is saved once the log is free.
 - That `receive` notices lost output, and then says that the messages are saved.
 - That `write` says what to resend if its output is lost, or it's run again.
 - The log's contents, with two commands at once, a kill, a power cut or a failing disk.

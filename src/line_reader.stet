@@ -15,7 +15,7 @@ pub type LineReader {
   batch: List<Line> = [],
   unfinished: Line = Line { number: 1, text: [] },
   is_after_cr: Bool = false,
-  has_ended: Bool = false,
+  pub readonly has_ended: Bool = false,
   pub readonly failure: io.Error? = none,  // Why the input ended, unless it closed cleanly.
 }
 
@@ -56,12 +56,19 @@ fn LineReader.read_chunk(edit self) {
   if not @unfinished.text.is_empty() { @end_line() }
 }
 
-// Waits for a line, and returns it with those that soon follow. A file is one batch.
-pub fn LineReader.read_batch(edit self) -> List<Line>? {
-  while @batch.is_empty() and not @has_ended { @read_chunk() }
-  limit = if @input.size() is none { gathering_time } else { forever }
+// Waits for a line, and returns it with those that soon follow. A file is one batch. The batch is
+// empty if no line comes within `wait`, and none once there can be no more.
+pub fn LineReader.read_batch(edit self, wait: Duration) -> List<Line>? {
+  claim if result is none { @has_ended }
 
-  // Time may run out, which loses nothing.
+  // Time may run out, here or below, which loses nothing.
+  tasks.limit_waits(wait, () => {
+    while @batch.is_empty() and not @has_ended { @read_chunk() }
+  }) catch _ {
+    return []
+  }
+
+  limit = if @input.size() is none { gathering_time } else { forever }
   tasks.limit_waits(limit, () => {
     while not @has_ended { @read_chunk() }
   }) catch _ {}

@@ -13,6 +13,9 @@ const heading = "# sitrep log of "
 
 pub type Unreadable = missing | not_a_log | damaged(line_number: Int)
 
+// Another command has the log. Unlike a disk that says `busy`, that's worth waiting out.
+pub data InUse {}
+
 pub fn create(path: Path, call_sign: Name) {
   // It never replaces a log.
   claim never uses files except [io.save_new]
@@ -61,7 +64,7 @@ fn with_lines(contents: [u8], added: Traffic) -> List<u8> {
   extended
 }
 
-// Saves the traffic that `choose` returns, all or none, while other runs wait. Fails with `busy`
+// Saves the traffic that `choose` returns, all or none, while other runs wait. Fails with `InUse`
 // if its own turn doesn't come within `wait`.
 pub fn add<E>(
   path: Path,
@@ -112,7 +115,10 @@ pub fn add<E>(
     extended = with_lines(contents, receipt.fresh)
     outcome = (take station.inbox, receipt)
     extended
-  })
+  }) catch e {
+    if outcome is none and e is io.Error { reason: :busy, .. } { fail InUse {} }
+    fail e
+  }
 
   outcome else panic("an update that succeeds has called its closure")
 }

@@ -135,7 +135,56 @@ fn print_news(inbox: Inbox, receipt: Receipt, repeats: Int) {
   print_lines(display.news(inbox, receipt))
 }
 
-fn receive_traffic(log: Path, heard: Traffic) {
+// Returns none for a remark or another station's request.
+fn parse_radio_line(line: [u8]) -> Transmission? {
+  if wire.is_remark(line) or request.is_request(line) { none } else { wire.parse(line) }
+}
+
+type Feed { reader: LineReader, exit_code: u8 = 0 }
+
+// Returns the next batch's messages and acks, or none once there can be no more. A bad line doesn't
+// hold up the others. It's shown, since a person may still make out a hazard.
+fn Feed.read_traffic(edit self, wait: Duration) -> Traffic? {
+  var heard = Traffic {}
+  for line in try @reader.read_batch(wait) {
+    parsed = parse_radio_line(line.text) catch problem {
+      shown = printf.replace_control_chars(line.text.utf8_lossy())
+      @exit_code = complain(1, "line {line.number} is left out: {problem.reason}: {shown}")
+      continue
+    }
+
+    if parsed is some(transmission) { heard.add(transmission) }
+  }
+
+  heard
+}
+
+// While the log is busy, `receive` waits this long for it and for the feed in turn.
+const short_wait = 100ms
+
+// Saves what was heard once the log is free, along with all that arrives meanwhile, whose hazards
+// it shows at once.
+fn save_when_free(log: Path, edit feed: Feed, edit heard: Traffic) -> (Inbox, Receipt) {
+  var notice_due: MonotonicTime? = Clock.monotonic() + 10s
+  while feed.read_traffic(short_wait) is some(later) {
+    show_unsaved_hazards(later.messages)
+    heard.extend(later)
+
+    // io.update says this itself, but only in a wait that has no limit.
+    if notice_due is some(due) and Clock.monotonic() >= due {
+      Log.line("waiting for the lock on {log}: end the run that has it")
+      notice_due = none
+    }
+
+    return log_file.add(log, short_wait, _ => heard) catch log_file.InUse(_) { continue }
+  }
+
+  log_file.add(log, forever, _ => heard)
+}
+
+// `time_away` is how long the last batch took to save. This one may have lain unread all that time,
+// so its hazards wait that much less for the log.
+fn receive_traffic(log: Path, edit feed: Feed, take heard: Traffic, time_away: Duration) {
   // It prints the news of what the log has just gained.
   claim if succeeds {
     any log_file.add(_, _, _) returned (inbox, receipt) {
@@ -152,14 +201,19 @@ fn receive_traffic(log: Path, heard: Traffic) {
 
   // It never waits long for another command while it has hazards that it hasn't shown.
   claim before io.update(wait: wait) {
-    wait <= 1s or show_unsaved_hazards(heard.messages) returned _
+    wait <= 1s
+      or (show_unsaved_hazards((old heard).messages) returned _
+        and every Feed.read_traffic(_, _) returned batch {
+          if batch is some(later) { show_unsaved_hazards(later.messages) returned _ }
+        })
   }
 
-  (inbox, receipt) = log_file.add(log, 1s, _ => heard) catch e {
+  patience = (1s - time_away).clamp(short_wait, 1s)
+  (inbox, receipt) = log_file.add(log, patience, _ => heard) catch e {
     // A live feed can't be read again, so this may be the only chance to show its hazards.
     show_unsaved_hazards(heard.messages)
-    if e is not io.Error { reason: :busy, .. } { fail e }
-    log_file.add(log, forever, _ => heard)
+    if e is not log_file.InUse(_) { fail e }
+    save_when_free(log, edit feed, edit heard)
   }
 
   print_news(inbox, receipt, heard.count() - receipt.fresh.count()) catch e {
@@ -169,36 +223,21 @@ fn receive_traffic(log: Path, heard: Traffic) {
   }
 }
 
-// Returns none for a remark or another station's request.
-fn parse_radio_line(line: [u8]) -> Transmission? {
-  if wire.is_remark(line) or request.is_request(line) { none } else { wire.parse(line) }
-}
-
-// A bad line doesn't hold up the others. It's shown, since a person may still make out a hazard.
 fn receive(log: Path, file: Path?) -> u8 {
   // It never waits long for another command while more lines could arrive.
   claim before io.update(wait: wait) { wait <= 1s or LineReader.read_batch returned none }
 
   _ = log_file.load(log)  // Find a mistyped log now, and not when the first message comes.
-  var input = LineReader(io.reader_or_stdin(file))
-  var exit_code: u8 = 0
-  while input.read_batch() is some(lines) {
-    var heard = Traffic {}
-    for line in lines {
-      parsed = parse_radio_line(line.text) catch problem {
-        shown = printf.replace_control_chars(line.text.utf8_lossy())
-        exit_code = complain(1, "line {line.number} is left out: {problem.reason}: {shown}")
-        continue
-      }
-
-      if parsed is some(transmission) { heard.add(transmission) }
-    }
-
-    if heard.count() > 0 { receive_traffic(log, heard) }
+  var feed = Feed { reader: LineReader(io.reader_or_stdin(file)) }
+  var time_away = 0s
+  while feed.read_traffic(forever) is some(heard) {
+    started = Clock.monotonic()
+    if heard.count() > 0 { receive_traffic(log, edit feed, heard, time_away) }
+    time_away = Clock.monotonic() - started
   }
 
-  if input.failure is some(error) { fail error }
-  exit_code
+  if feed.reader.failure is some(error) { fail error }
+  feed.exit_code
 }
 
 fn print_board(log: Path) {
@@ -308,6 +347,7 @@ fn main() -> u8 {
       log_file.Unreadable(:missing) => complain(2, "there's no such log. Start one with init")
       log_file.Unreadable(:not_a_log) => complain(2, "that file isn't a log that init started")
       log_file.Unreadable(:damaged(line)) => complain(2, "line {line} of the log is damaged")
+      log_file.InUse(_) => complain(2, "another command has the log")
       io.Error(error) => complain(2, "{error.unquoted()}")
       Failure(:output_lost(reason)) =>
         complain(3, "output was lost, but the log is intact: {reason}")

@@ -951,6 +951,43 @@ test "two busy spells in a row don't keep a hazard waiting twice as long" with s
   })
 }
 
+test "a long wait for the log is mentioned once, even if the feed is open" with scenarios {
+  with_logs(() => {
+    stuck = start_command("", program: "stuck")
+    scenarios.wait(1s)
+    feed = start_command("receive hq")
+    feed.type_text(lines(["A:1 MILL A=OPEN"]))
+    scenarios.wait(10s)
+    expect feed.stderr() == ""
+    feed.type_text(lines(["A:1 MILL A=OPEN"]))
+    scenarios.wait(20s)
+    expect feed.stderr() == "waiting for the lock on hq: end the run that has it\n"
+
+    stuck.signal(:kill)
+    feed.close_input()
+    expect feed.wait_for_exit(1s) == 0
+    expect feed.stdout() == "ignored 1 repeat\nA:1 MILL access open: new\n"
+  })
+}
+
+test "a live feed that has waited for the log stops if it then can't save" with scenarios {
+  with_logs(() => {
+    stuck = start_command("", program: "stuck")
+    scenarios.wait(1s)
+    feed = start_command("receive hq")
+    feed.type_text(lines(["A:1 MILL A=OPEN"]))
+    scenarios.wait(2s)
+    feed.type_text(lines(["A:2 MILL +GAS"]))
+    scenarios.wait(1s)
+    scenarios.main_host().edit_disk(disk => { disk.free_bytes = 0 })
+    stuck.signal(:kill)
+    expect feed.wait_for_exit(1s) == 2
+    expect feed.stderr()
+      == "sitrep: A:2 MILL hazard GAS present: MAY NOT BE SAVED\nsitrep: hq: the disk is full\n"
+    expect read_file("hq") == "# sitrep log of HQ\n"
+  })
+}
+
 test "every command prints and saves what the model does" (seed: u64) with scenarios {
   scenarios.run(main, autostart: false, () => check_exercise(seed))
 }

@@ -14,4 +14,9 @@ pub fn Traffic.add(edit self, take transmission: Transmission) {
   }
 }
 
+pub fn Traffic.extend(edit self, later: Traffic) {
+  @messages.extend(later.messages)
+  @acks.extend(later.acks)
+}
+
 pub fn Traffic.count(self) -> Int { @messages.size + @acks.size }
