@@ -349,6 +349,23 @@ test "receive shows a message that was garbled into a remark, or ran into one" w
   })
 }
 
+test "a comma after its check doesn't let a remark hide a message" with scenarios {
+  with_logs(() => {
+    faint = "# heard ALPHA:1 MILL +GAS *FED4, faint"
+    expect run_command("receive hq", "{faint}\nBRAVO:1 BARN A=OPEN *8BE6\n") == CommandResult {
+      ..refused(1, "line 1 is left out: {wire.Problem.no_check.reason}: {faint}"),
+      stdout: "BRAVO:1 BARN access open: new\n",
+    }
+  })
+}
+
+test "a log is refused if a remark has a check, whatever touches it" with scenarios {
+  with_logs(() => {
+    write_file("a", "# sitrep log of ALPHA\n# ALPHA:1 MILL +GAS{each(" *FED4,", "*fed4,")}\n")
+    expect run_command("write a barn --access open") == refused(2, "line 2 of the log is damaged")
+  })
+}
+
 test "whichever byte of a transcript is wrong, its message is read or a line is left out" {
   neighbor = each("", "# shift 1", "NEED B:1")
   for garbled in garblings("{neighbor}\n{line("A:1 MILL +GAS")}\n{neighbor}\n") {
