@@ -139,6 +139,14 @@ pub fn parse(line: [u8]) -> Transmission {
   :ack(parse_ack(words[1..]) else fail Problem.bad_ack)
 }
 
+// Somewhere in the text is a star, and then four hexadecimal digits.
+spec fn has_check(text: [u8]) -> Bool {
+  any at in 0..text.size - 4 {
+    text[at] == '*'
+      and every digit in 1..=4 { text[at + digit] is '0'..='9' | 'A'..='F' | 'a'..='f' }
+  }
+}
+
 fn looks_like_check(word: [u8]) -> Bool {
   word.size == 5 and word[0] == '*' and word[1..].all(byte => byte.to_digit(16) is not none)
 }
@@ -146,6 +154,11 @@ fn looks_like_check(word: [u8]) -> Bool {
 // A log or a transcript may have blank lines, and remarks that begin with #. A line with a check is
 // never a remark, since it may be a message that was garbled or ran into one.
 pub fn is_remark(line: [u8]) -> Bool {
+  claim if has_check(line) { not result }
+  claim if not has_check(line) {
+    result == (line.trim().is_empty() or line.trim().starts_with("#"))
+  }
+
   text = line.trim()
   text.is_empty() or (text.starts_with("#") and not text.words().any(looks_like_check))
 }

@@ -135,8 +135,18 @@ test "a right check doesn't excuse a malformed ack" {
 }
 
 test "a remark may have stars and numbers, but not a check" {
-  expect is_remark(each("", " \t", "#", " #shift", "# A:1 is *dead* *late *12 *12345 1400"))
+  expect is_remark(each("", " \t", "#", " #shift", "# A:1 is *late* *12 5*5 *123G 1400 *123"))
   expect not is_remark(each("# A:1 MILL +GAS *C0FA", "#\ra:1 mill +gas *c0fa\r# end", "shift"))
+  expect not is_remark(each("# the *dead* battery", "# *12345", "#**1a2B"))
+}
+
+test "no remark can hide a message, whatever is around it" (
+  draft: MessageDraft,
+  start: List<u8>,
+  end: List<u8>,
+) {
+  sent = encode(draft.to_message())
+  expect not is_remark(concat(["#", start, each(sent, sent.lower_ascii()), end]))
 }
 
 table Word | text: Str {
