@@ -81,8 +81,8 @@
   comes late, and a line never waits for that LF. In a station's own log, CR alone ends no line.
 - `receive` passes over blank lines, remarks and requests. It shows any other line that isn't a
   message or an ack on standard error, and keeps the rest.
-- A remark begins with `#`, and has no check such as `*1A2B`. So `#` can't hide a message, on the
-  air or in a log.
+- A remark begins with `#`, and nowhere has `*` and then four hexadecimal digits, in either case. So
+  `#` can't hide a message, on the air or in a log.
 - On a live feed, `receive` gathers lines for a tenth of a second before it shows them.
 - If a feed fails, `receive` treats what had arrived as if the feed had closed, even a line with no
   ending. Then it reports the error, and exits with 2.

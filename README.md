@@ -140,6 +140,12 @@ cleared), the counters and a check. `SEEN ALPHA:3` means Alpha's messages 1 to 3
 CRC-16/CCITT-FALSE of the words before it, in capitals and with single spaces. It catches noise, but
 doesn't stop forgery. An ack has `ACK`, its sender, counters that include its own, and a check.
 
+`receive` takes lines that end with LF, CR or CR LF. It passes over blank lines, requests and
+remarks, which begin with `#`. But a line is never a remark if it has `*` and then four hexadecimal
+digits, in either case, whatever touches them, since it may hide a message. That catches
+`# the *dead* battery` too: `receive` shows it as left out, and a log that has it is refused as
+damaged.
+
 ## Limits
 - **Never write from a log that was edited, cut short or restored from a copy.** Start one with a
   new call sign, and receive the old log into it: `sitrep init new.log alpha-2`, and then

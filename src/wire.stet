@@ -147,8 +147,8 @@ spec fn has_check(text: [u8]) -> Bool {
   }
 }
 
-fn looks_like_check(word: [u8]) -> Bool {
-  word.size == 5 and word[0] == '*' and word[1..].all(byte => byte.to_digit(16) is not none)
+fn starts_with_check(text: [u8]) -> Bool {
+  text.size >= 5 and text[0] == '*' and text[1..5].all(byte => byte.to_digit(16) is not none)
 }
 
 // A log or a transcript may have blank lines, and remarks that begin with #. A line with a check is
@@ -160,5 +160,10 @@ pub fn is_remark(line: [u8]) -> Bool {
   }
 
   text = line.trim()
-  text.is_empty() or (text.starts_with("#") and not text.words().any(looks_like_check))
+  if not text.is_empty() and not text.starts_with("#") { return false }
+  for at in 0..line.size {
+    if starts_with_check(line[at..]) { return false }
+  }
+
+  true
 }
