@@ -6,6 +6,7 @@ import tasks
 // hazard on a live feed mustn't wait for the next line.
 const gathering_time = 100ms
 
+const line_endings = ascii_set("\r\n")
 const byte_order_mark = "\u{feff}"
 
 pub data Line { number: Int, text: List<u8> }
@@ -32,15 +33,17 @@ fn LineReader.end_line(edit self) {
 
 // A CR ends its line at once, since an LF may never follow it.
 fn LineReader.add(edit self, chunk: [u8]) {
-  for byte in chunk {
-    match byte {
-      '\n' if @is_after_cr => {}
-      '\n' | '\r' => @end_line()
-      else => @unfinished.text.push(byte)
-    }
-
-    @is_after_cr = byte == '\r'
+  var rest = chunk
+  while rest.find_in(line_endings) is some(at) {
+    @unfinished.text.extend(rest[..at])
+    completes_cr_lf = @is_after_cr and rest[0] == '\n'
+    if not completes_cr_lf { @end_line() }
+    @is_after_cr = rest[at] == '\r'
+    rest = rest[at + 1..]
   }
+
+  @unfinished.text.extend(rest)
+  if not rest.is_empty() { @is_after_cr = false }
 }
 
 // Input that fails has ended, just as if it had closed. So this fails only if time runs out.
