@@ -1,9 +1,7 @@
 # Notes
 
 ## Open questions
-- Should a site's board have a shorter request? The ticket leaves out "messages about other sites",
-  but nobody can tell which site a missing message is about. One that only the barn's message waits
-  for may report gas at the mill. So for now it has the whole request, as rule 5 says.
+None.
 
 ## Rules that must always hold
 1. A report leaves my board only when someone who had seen it reports the same field of the same

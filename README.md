@@ -147,26 +147,42 @@ digits, in either case, whatever touches them, since it may hide a message. That
 damaged.
 
 ## Limits
+- **A held "blocked" isn't shown.** A held message shows only its hazards, so the board can still
+  say "open", with no mark. Look under HELD for the site, and get what its message waits for.
+- **`no reports of BARN` can be said while one is missing.** It doesn't give the request, so run
+  `request` too.
 - **Never write from a log that was edited, cut short or restored from a copy.** Start one with a
   new call sign, and receive the old log into it: `sitrep init new.log alpha-2`, and then
   `sitrep receive new.log alpha.log`. Each message has a check, but a log as a whole has none. So one
-  that has lost its last lines reuses numbers, and one whose heading was changed writes as another
-  team.
+  that has lost its last lines reuses numbers, and one whose heading was changed or cut writes as
+  another team. A hard link to a log becomes an old copy at the next save.
 - **Give each log its own call sign.** Nothing else tells two logs apart. If two different messages
   have one number, both are kept, and the board warns of it. From then on, no report from that call
   sign is replaced, so its disagreements can't be settled by radio. Until a station has both
   messages, it can't notice, and one radio's all-clear can replace the other's hazard. Once it
   knows, `unheard` takes that station to have acknowledged nothing, and nobody to have acknowledged
   its messages.
+- **A call sign that's found to be shared does more harm.** Its cleared hazards come back on the
+  board, and `receive` warns only of the call sign. The request doesn't ask for the other radio's
+  messages. Thousands of its reports on one field make commands slow (see Size, below).
 - **An ack is believed for good.** If it counts messages that were never sent, they stay in the
   request, and their team can't write from a log that has that ack. A call sign that's no longer
   used is still listed by `unheard` for each new hazard.
 - **The check has only 16 bits,** since air time is short. A line whose check doesn't match never
   reaches the board. But about one garbled line in 65,536 still matches, and is believed if it also
   reads as a message. One lost character can be enough: `BRAVO:2 BLOCK-339 +GAS *6AB2` is believed
-  without its 9.
+  without its 9. If the true message comes too, BRAVO counts as shared, and can't write once its own
+  log has both.
 - **A held message doesn't count as seen,** though its hazards are shown. What you write replaces
   nothing in it, so you can't clear its hazard until it's decoded. Nor does your ack count it.
+- **A message that's lost for good holds all that had seen it for good,** including its team's later
+  ones, and stays in the request.
+- **`receive` can announce an all-clear while a newer report of that hazard is held.** The board has
+  both.
+- **A mistyped all-clear makes a site that looks safe.** `write alpha.log mil --clear gas` is sent
+  with no warning, and MIL's board then says "cleared" while MILL has gas.
+- **`receive` doesn't read its feed while it's saving.** On a very large log, a hazard can wait for
+  two of its saves (see Size, below), as well as a second for another command.
 - **Access and search have only the values above.** A hazard can have any name.
 - **If `receive` loses its output or is killed, read `board`.** A retry counts what was saved as
   repeats. When output is lost, the hazards that were just saved go to standard error, marked SAVED
@@ -216,12 +232,14 @@ noticed, seeing or acknowledging one ALPHA:1 passes for seeing the other too (se
   one that you name and haven't heard from is listed for them all, whatever others say. What to
   resend is exactly those messages and all that they had seen, less what it has acknowledged.
   Arrival order and repeats change neither.
+- **Remarks.** A line that has `*` and then four hexadecimal digits never counts as a remark. Any
+  other does if it begins with `#`.
 - **The log.** `init` never replaces one. Saving keeps all that the file had, and adds a line for
   each new message or ack, and no other line. A message that's written or received has at least one
   field, none twice, and at most one counter for each other team. An ack has at most one for each
   team.
 
-The proofs stop at text and at the disk. These are only tested:
+Otherwise, the proofs stop at text and at the disk. These are only tested:
 - Spelling and parsing messages, acks and requests, and so that a log reads back. Generated ones
   have any names, fields and counters.
 - Refusing a garbled line. Its check is compared at run time, on the air and in the log. Tests
@@ -246,10 +264,10 @@ The proofs stop at text and at the disk. These are only tested:
 - That `write` says what to resend if its output is lost, or it's run again.
 - The log's contents, with two commands at once, a kill, a power cut or a failing disk.
 - Size. The board grows in step with the number of messages, however many are on one field. Each
-  command reads the whole log. For 100,000 messages, that takes a second or two and about 350 MB.
-  But if thousands of reports stand on one field, from as many teams or from a shared call sign, the
-  time and `receive`'s news grow as their square. A request with thousands of gaps takes seconds
-  more.
+  command reads the whole log. For 100,000 messages from 12 teams, that takes a second or two and
+  about 350 MB. From 50 teams, it takes 2 to 4 seconds and about 1.1 GB. But if thousands of reports
+  stand on one field, from as many teams or from a shared call sign, the time and `receive`'s news
+  grow as their square. A request with thousands of gaps takes seconds more.
 - That huge counters slow nothing. `unheard` also takes time for each counter of each message that
   it lists, once for each station that it lists there. Twelve silent teams and 100,000 hazards take
   3 to 5 seconds. A thousand teams whose messages each count hundreds of the others take about 20.
