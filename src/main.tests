@@ -940,6 +940,7 @@ test "however the log is kept busy, each hazard is soon shown, and all is saved 
   seed: u64,
   end: transcripts.End,
 ) with scenarios {
+  set_time_limit(120s)
   with_logs(() => transcripts.check_busy_log(seed, end))
 }
 
