@@ -94,5 +94,7 @@ None.
   marked SAVED BUT NOT SHOWN, even one that has since been cleared. It says there that the messages
   are saved and that `board` shows them, and exits with 3. A retry counts them as repeats. If it had
   only repeats or acks, it says just that its output was lost.
+- When `receive` stops because it can't save or has lost its output, it takes nothing more from a
+  feed that's still open, not even a line that had begun to arrive.
 - A log with a damaged message or ack is refused. To recover, start a log with a new call sign, and
   receive the old one into it.
