@@ -74,6 +74,55 @@ test "init starts a log, and never replaces one" with scenarios {
   })
 }
 
+test "a new station holds, requests, resends and releases messages, and then writes"
+    with scenarios {
+  with_logs(() => {
+    bravo = "BRAVO:1 SCHOOL A=BLOCKED -FIRE +GAS SEEN ALPHA:4 *0758\n"
+    barn = "ALPHA:3 BARN S=PENDING *917D\n"
+    expect printed_by("init new.log usar-1") == ""
+    expect read_file("new.log") == "# sitrep log of USAR-1\n"
+    expect printed_by("receive new.log", bravo + barn) == """
+      BRAVO:1 SCHOOL held: waits for ALPHA:4
+      BRAVO:1 SCHOOL hazard GAS present: AWAITING CONTEXT
+      ALPHA:3 BARN held: waits for ALPHA:2
+      NEED ALPHA:1-2,4
+
+      """
+
+    holding = read_file("new.log")
+    second_init = run_command("init new.log other")
+    expect second_init.exit_code == 2 and second_init.stdout == ""
+    expect read_file("new.log") == holding
+    expect printed_by("request new.log") == "NEED ALPHA:1-2,4\n"
+    expect printed_by("resend new.log need bravo:1 alpha:2-") == barn + bravo
+
+    answer = """
+      NEED ALPHA:1-2,4
+      ALPHA:4 SCHOOL +FIRE *6093
+      ALPHA:2 SCHOOL +GAS *989D
+      ALPHA:1 SCHOOL A=OPEN *0278
+
+      """
+    expect printed_by("receive new.log", answer) == """
+      ALPHA:1 SCHOOL access open: new
+      ALPHA:2 SCHOOL hazard GAS present: new
+      ALPHA:3 BARN search pending: new
+      ALPHA:4 SCHOOL hazard FIRE present: new
+      BRAVO:1 SCHOOL access blocked: corrects open (ALPHA:1)
+      BRAVO:1 SCHOOL hazard FIRE cleared: corrects present (ALPHA:4)
+      BRAVO:1 SCHOOL hazard GAS present: confirms present (ALPHA:2)
+
+      """
+
+    released = read_file("new.log")
+    expect run_command("write new.log school --hazard gas --clear GAS")
+      == refused(2, "hazard GAS is given twice")
+    expect read_file("new.log") == released
+    expect printed_by("write new.log school --search suspended")
+      == "USAR-1:1 SCHOOL S=SUSPENDED SEEN ALPHA:4 BRAVO:1 *3F44\n"
+  })
+}
+
 test "write numbers its messages, and sends only what has changed" with scenarios {
   with_logs(() => {
     expect run_command("write a mill --access open --hazard gas --hazard fire")
@@ -594,8 +643,8 @@ test "unheard says who hasn't acknowledged a hazard, and what to resend" with sc
   })
 }
 
-fn printed_by(command: Str) -> Text {
-  outcome = run_command(command)
+fn printed_by(command: Str, input: Str = "") -> Text {
+  outcome = run_command(command, input)
   expect outcome.exit_code == 0 and outcome.stderr == ""
   outcome.stdout
 }
