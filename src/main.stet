@@ -1,18 +1,16 @@
 // sitrep: writes and decodes rescue teams' radio updates. README.md shows each command.
 import cli
 import io
-import printf
-import system
 import ./display
-import ./inbox { Inbox, Receipt }
-import ./line_reader { LineReader }
 import ./log_file
 import ./message {
   Access, Change, Message, Name, Search, parse_name, repeated_field, sets_each_field_once,
 }
+import ./output { OutputLost, complain, print, print_lines }
+import ./receiving { receive }
 import ./request
 import ./station { Refusal }
-import ./traffic { Traffic, Transmission }
+import ./traffic { Traffic }
 import ./unheard { Unheard }
 import ./wire
 
@@ -46,27 +44,17 @@ Findings is cli.Cli {
   access as "--access", search as "--search", hazard as "--hazard NAME", clear as "--clear NAME"
 }
 
-// The ways that a run can fail, apart from trouble with a file. Each has its message for the user.
-type Failure = usage(Text) | output_lost(Text)
-
-fn print(text: Str) {
-  io.write_stdout(text) catch e { fail Failure.output_lost("{e.unquoted()}") }
-}
-
-fn print_lines(lines: [Text]) { print(lines.map(line => "{line}\n").join("")) }
+// A mistake in the command that cli doesn't catch.
+type UsageError { message: Text }
 
 fn print_messages(messages: [Message]) {
   print_lines(messages.map(message => wire.encode(message)))
 }
 
-fn complain(exit_code: u8, message: Str) -> u8 {
-  io.report(exit_code, "sitrep: {system.unquoted_line(message)}")
-}
-
 fn name_of(text: Str) -> Name {
-  parse_name(text) else fail Failure.usage(
-    "\"{text}\" isn't a name: use letters A to Z, digits and hyphens, as in mill-2"
-  )
+  parse_name(text) else fail UsageError {
+    message: "\"{text}\" isn't a name: use letters A to Z, digits and hyphens, as in mill-2",
+  }
 }
 
 fn Findings.changes(self) -> List<Change> {
@@ -78,10 +66,13 @@ fn Findings.changes(self) -> List<Change> {
   for name in @hazard { changes.push(:hazard(name_of(name), :present)) }
   for name in @clear { changes.push(:hazard(name_of(name), :cleared)) }
   if changes.is_empty() {
-    fail Failure.usage("give --access, --search, --hazard or --clear")
+    fail UsageError { message: "give --access, --search, --hazard or --clear" }
   }
 
-  if repeated_field(changes) is some(field) { fail Failure.usage("{field.label()} is given twice") }
+  if repeated_field(changes) is some(field) {
+    fail UsageError { message: "{field.label()} is given twice" }
+  }
+
   changes
 }
 
@@ -117,127 +108,6 @@ fn write(log: Path, site: Name, findings: [Change]) {
     io.print_error("sitrep: the message is saved. To send it, resend {message.id}")
     fail e
   }
-}
-
-fn warn(lines: [Text]) {
-  claim every line in lines { io.print_error("sitrep: {line}") called }
-
-  for line in lines { io.print_error("sitrep: {line}") }
-}
-
-fn show_unsaved_hazards(messages: [Message]) { warn(display.unsaved_hazards(messages)) }
-
-fn print_news(inbox: Inbox, receipt: Receipt, repeats: Int) {
-  if repeats > 0 {
-    print_lines(["ignored {repeats.with_noun("repeat", "repeats")}"])
-  }
-
-  print_lines(display.news(inbox, receipt))
-}
-
-// Returns none for a remark or another station's request.
-fn parse_radio_line(line: [u8]) -> Transmission? {
-  if wire.is_remark(line) or request.is_request(line) { none } else { wire.parse(line) }
-}
-
-type Feed { reader: LineReader, exit_code: u8 = 0 }
-
-// Returns the next batch's messages and acks, or none once there can be no more. A bad line doesn't
-// hold up the others. It's shown, since a person may still make out a hazard.
-fn Feed.read_traffic(edit self, wait: Duration) -> Traffic? {
-  var heard = Traffic {}
-  for line in try @reader.read_batch(wait) {
-    parsed = parse_radio_line(line.text) catch problem {
-      shown = printf.replace_control_chars(line.text.utf8_lossy())
-      @exit_code = complain(1, "line {line.number} is left out: {problem.reason}: {shown}")
-      continue
-    }
-
-    if parsed is some(transmission) { heard.add(transmission) }
-  }
-
-  heard
-}
-
-// While the log is busy, `receive` waits this long for it and for the feed in turn.
-const short_wait = 100ms
-
-// Saves what was heard once the log is free, along with all that arrives meanwhile, whose hazards
-// it shows at once.
-fn save_when_free(log: Path, edit feed: Feed, edit heard: Traffic) -> (Inbox, Receipt) {
-  var notice_due: MonotonicTime? = Clock.monotonic() + 10s
-  while feed.read_traffic(short_wait) is some(later) {
-    show_unsaved_hazards(later.messages)
-    heard.extend(later)
-
-    // io.update says this itself, but only in a wait that has no limit.
-    if notice_due is some(due) and Clock.monotonic() >= due {
-      Log.line("waiting for the lock on {log}: end the run that has it")
-      notice_due = none
-    }
-
-    return log_file.add(log, short_wait, _ => heard) catch log_file.InUse(_) { continue }
-  }
-
-  log_file.add(log, forever, _ => heard)
-}
-
-// `time_away` is how long the last batch took to save. This one may have lain unread all that time,
-// so its hazards wait that much less for the log.
-fn receive_traffic(log: Path, edit feed: Feed, take heard: Traffic, time_away: Duration) {
-  // It prints the news of what the log has just gained.
-  claim if succeeds {
-    any log_file.add(_, _, _) returned (inbox, receipt) {
-      any display.news(shown, added) returned lines {
-        identical(shown, inbox) and added == receipt and print_lines(lines) returned _
-      }
-    }
-  }
-
-  // If it fails once the log has gained messages, it warns of just those.
-  claim after log_file.add(_, _, _) returned (_, receipt) {
-    succeeds or warn(display.lost_news(receipt.fresh.messages)) returned _
-  }
-
-  // It never waits long for another command while it has hazards that it hasn't shown.
-  claim before io.update(wait: wait) {
-    wait <= 1s
-      or (show_unsaved_hazards((old heard).messages) returned _
-        and every Feed.read_traffic(_, _) returned batch {
-          if batch is some(later) { show_unsaved_hazards(later.messages) returned _ }
-        })
-  }
-
-  patience = (1s - time_away).clamp(short_wait, 1s)
-  (inbox, receipt) = log_file.add(log, patience, _ => heard) catch e {
-    // A live feed can't be read again, so this may be the only chance to show its hazards.
-    show_unsaved_hazards(heard.messages)
-    if e is not log_file.InUse(_) { fail e }
-    save_when_free(log, edit feed, edit heard)
-  }
-
-  print_news(inbox, receipt, heard.count() - receipt.fresh.count()) catch e {
-    // A retry would call these messages repeats, and show none of their hazards.
-    warn(display.lost_news(receipt.fresh.messages))
-    fail e
-  }
-}
-
-fn receive(log: Path, file: Path?) -> u8 {
-  // It never waits long for another command while more lines could arrive.
-  claim before io.update(wait: wait) { wait <= 1s or LineReader.read_batch returned none }
-
-  _ = log_file.load(log)  // Find a mistyped log now, and not when the first message comes.
-  var feed = Feed { reader: LineReader(io.reader_or_stdin(file)) }
-  var time_away = 0s
-  while feed.read_traffic(forever) is some(heard) {
-    started = Clock.monotonic()
-    if heard.count() > 0 { receive_traffic(log, edit feed, heard, time_away) }
-    time_away = Clock.monotonic() - started
-  }
-
-  if feed.reader.failure is some(error) { fail error }
-  feed.exit_code
 }
 
 fn print_board(log: Path) {
@@ -291,7 +161,7 @@ fn resend(log: Path, words: [Text]) -> u8 {
   }
 
   spans = request.parse(words.join(" "))
-    else fail Failure.usage("expected a request such as NEED ALPHA:2-4,7 BRAVO:1")
+    else fail UsageError { message: "expected a request such as NEED ALPHA:2-4,7 BRAVO:1" }
   messages = request.answer(log_file.load(log).inbox, spans)
   if messages.is_empty() { return complain(1, "this log has none of those messages") }
   print_messages(messages)
@@ -343,14 +213,13 @@ fn main() -> u8 {
   run(command) catch e {
     match e {
       Refusal(refusal) => complain(1, "not written: {explain(refusal)}")
-      Failure(:usage(message)) => complain(2, message)
+      UsageError(mistake) => complain(2, mistake.message)
       log_file.Unreadable(:missing) => complain(2, "there's no such log. Start one with init")
       log_file.Unreadable(:not_a_log) => complain(2, "that file isn't a log that init started")
       log_file.Unreadable(:damaged(line)) => complain(2, "line {line} of the log is damaged")
       log_file.InUse(_) => complain(2, "another command has the log")
       io.Error(error) => complain(2, "{error.unquoted()}")
-      Failure(:output_lost(reason)) =>
-        complain(3, "output was lost, but the log is intact: {reason}")
+      OutputLost(lost) => complain(3, "output was lost, but the log is intact: {lost.reason}")
     }
   }
 }

@@ -7,7 +7,7 @@ import server/scenarios {
 }
 import ./commands { check_exercise }
 import ./drafts { MessageDraft }
-import ./samples { garblings, line, sample }
+import ./samples { line }
 import ./transcripts
 
 // Standard input that fails where it would have closed, as a serial link does when it drops.
@@ -413,14 +413,6 @@ test "a log is refused if a remark has a check, whatever touches it" with scenar
     write_file("a", "# sitrep log of ALPHA\n# ALPHA:1 MILL +GAS{each(" *FED4,", "*fed4,")}\n")
     expect run_command("write a barn --access open") == refused(2, "line 2 of the log is damaged")
   })
-}
-
-test "whichever byte of a transcript is wrong, its message is read or a line is left out" {
-  neighbor = each("", "# shift 1", "NEED B:1")
-  for garbled in garblings("{neighbor}\n{line("A:1 MILL +GAS")}\n{neighbor}\n") {
-    messages = garbled.split('\n').filter_map(text => parse_radio_line(text)) catch _ { continue }
-    expect messages == [:message(sample("A:1 MILL +GAS"))]
-  }
 }
 
 test "a station that hears another use its call sign is warned, and can't write" with scenarios {

@@ -1,0 +1,21 @@
+// Answers go to standard output, and all else to standard error.
+import io
+import system
+
+pub data OutputLost { reason: Text }
+
+pub fn print(text: Str) {
+  io.write_stdout(text) catch e { fail OutputLost { reason: "{e.unquoted()}" } }
+}
+
+pub fn print_lines(lines: [Text]) { print(lines.map(line => "{line}\n").join("")) }
+
+pub fn complain(exit_code: u8, message: Str) -> u8 {
+  io.report(exit_code, "sitrep: {system.unquoted_line(message)}")
+}
+
+pub fn warn(lines: [Text]) {
+  claim every line in lines { io.print_error("sitrep: {line}") called }
+
+  for line in lines { io.print_error("sitrep: {line}") }
+}
