@@ -51,6 +51,11 @@ fn print_messages(messages: [Message]) {
   print_lines(messages.map(message => wire.encode(message)))
 }
 
+fn give_up(exit_code: u8, reason: Str) -> u8 {
+  complain(reason)
+  exit_code
+}
+
 fn name_of(text: Str) -> Name {
   parse_name(text) else fail UsageError {
     message: "\"{text}\" isn't a name: use letters A to Z, digits and hyphens, as in mill-2",
@@ -133,7 +138,7 @@ fn print_site_board(log: Path, site: Name) -> u8 {
   }
 
   board = display.site_overview(log_file.load(log).inbox, site)
-    else return complain(1, "no reports of {site}")
+    else return give_up(1, "no reports of {site}")
   print(board)
   0
 }
@@ -163,7 +168,7 @@ fn resend(log: Path, words: [Text]) -> u8 {
   spans = request.parse(words.join(" "))
     else fail UsageError { message: "expected a request such as NEED ALPHA:2-4,7 BRAVO:1" }
   messages = request.answer(log_file.load(log).inbox, spans)
-  if messages.is_empty() { return complain(1, "this log has none of those messages") }
+  if messages.is_empty() { return give_up(1, "this log has none of those messages") }
   print_messages(messages)
   0
 }
@@ -212,14 +217,14 @@ fn main() -> u8 {
   command = cli.read<Command>("sitrep", reject_repeats: true) catch e { return cli.report(e) }
   run(command) catch e {
     match e {
-      Refusal(refusal) => complain(1, "not written: {explain(refusal)}")
-      UsageError(mistake) => complain(2, mistake.message)
-      log_file.Unreadable(:missing) => complain(2, "there's no such log. Start one with init")
-      log_file.Unreadable(:not_a_log) => complain(2, "that file isn't a log that init started")
-      log_file.Unreadable(:damaged(line)) => complain(2, "line {line} of the log is damaged")
-      log_file.InUse(_) => complain(2, "another command has the log")
-      io.Error(error) => complain(2, "{error.unquoted()}")
-      OutputLost(lost) => complain(3, "output was lost, but the log is intact: {lost.reason}")
+      Refusal(refusal) => give_up(1, "not written: {explain(refusal)}")
+      UsageError(mistake) => give_up(2, mistake.message)
+      log_file.Unreadable(:missing) => give_up(2, "there's no such log. Start one with init")
+      log_file.Unreadable(:not_a_log) => give_up(2, "that file isn't a log that init started")
+      log_file.Unreadable(:damaged(line)) => give_up(2, "line {line} of the log is damaged")
+      log_file.InUse(_) => give_up(2, "another command has the log")
+      io.Error(error) => give_up(2, "{error.unquoted()}")
+      OutputLost(lost) => give_up(3, "output was lost, but the log is intact: {lost.reason}")
     }
   }
 }

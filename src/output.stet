@@ -10,9 +10,7 @@ pub fn print(text: Str) {
 
 pub fn print_lines(lines: [Text]) { print(lines.map(line => "{line}\n").join("")) }
 
-pub fn complain(exit_code: u8, message: Str) -> u8 {
-  io.report(exit_code, "sitrep: {system.unquoted_line(message)}")
-}
+pub fn complain(message: Str) { Log.line("sitrep: {system.unquoted_line(message)}") }
 
 pub fn warn(lines: [Text]) {
   claim every line in lines { io.print_error("sitrep: {line}") called }

@@ -88,7 +88,7 @@ pub fn receive(log: Path, file: Path?) -> u8 {
   claim before io.update(wait: wait) { wait <= 1s or LineReader.read_batch returned none }
 
   _ = log_file.load(log)  // Find a mistyped log now, and not when the first message comes.
-  var feed = Feed { reader: LineReader(io.reader_or_stdin(file)) }
+  var feed = Feed.open(file)
   var time_away = 0s
   while feed.read_traffic(forever) is some(heard) {
     started = Clock.monotonic()
@@ -96,6 +96,6 @@ pub fn receive(log: Path, file: Path?) -> u8 {
     time_away = Clock.monotonic() - started
   }
 
-  if feed.reader.failure is some(error) { fail error }
-  feed.exit_code
+  if feed.failure() is some(error) { fail error }
+  if feed.has_left_out_a_line { 1 } else { 0 }
 }
