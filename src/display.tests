@@ -1,4 +1,4 @@
-import ./samples { inbox_of, sample }
+import ./samples { inbox_of, traffic_of }
 
 expect overview(Inbox())
   == "SITES\n  none\n\nDISAGREEMENTS\n  none\n\nHELD\n  none\n\nREQUEST\n  none\n"
@@ -142,7 +142,7 @@ test "a site has a board if its only message is held, even with no hazard" {
 
 test "the news has the verdicts, then what has just been held, and then the request" {
   var inbox = inbox_of(["A:1 X A=OPEN", "B:1 X A=OPEN", "C:1 X A=LIMITED", "E:2 X +SMOKE"])
-  receipt = inbox.receive(["E:3 Y +FIRE -FLOOD +GAS", "D:1 X A=BLOCKED S=PENDING"].map(sample))
+  receipt = inbox.receive(traffic_of(["E:3 Y +FIRE -FLOOD +GAS", "D:1 X A=BLOCKED S=PENDING"]))
   expect news(inbox, receipt) == [
     "D:1 X access blocked: DISAGREES with limited (C:1) and open (A:1, B:1)",
     "D:1 X search pending: new",

@@ -10,7 +10,7 @@ import ./model_text { board_text, expect_news, message_body, site_board_text }
 import ./request
 import ./samples
 import ./station { Station }
-import ./traffic { Transmission }
+import ./traffic { Traffic, Transmission }
 import ./unheard { Unheard }
 import ./wire
 
@@ -57,7 +57,7 @@ fn expect_model(inbox: Inbox, view: View) {
 fn overview_after_shuffle(messages: [Message], seed: u64) -> Text {
   var arrivals = messages + messages, inbox = Inbox(), rng = random.new(seed)
   rng.shuffle(edit arrivals)
-  for message in arrivals { _ = inbox.receive([message]) }
+  for message in arrivals { _ = inbox.receive(Traffic { messages: [message] }) }
   display.overview(inbox)
 }
 
@@ -78,12 +78,12 @@ test "every station agrees with the model, throughout an exercise" (seed: u64) {
       arrived[team].add(sent.size)
       sent.push(modeled)
       on_air.push(wire.encode(message))
-      _ = station.inbox.receive([message])
+      _ = station.inbox.receive(Traffic { messages: [message] })
     } else {
       batch = List.filled_by(1 + rng.below(3), _ => rng.below(sent.size))
       earlier = copy arrived[team]
       arrived[team].extend(batch)
-      receipt = station.inbox.receive(batch.map(at => heard(on_air[at])))
+      receipt = station.inbox.receive(Traffic { messages: batch.map(at => heard(on_air[at])) })
       news = display.news(station.inbox, receipt)
       expect_news(news, View(sent, earlier), View(sent, arrived[team]), batch)
     }
@@ -96,7 +96,8 @@ test "every station agrees with the model, throughout an exercise" (seed: u64) {
   for edit station in stations {
     expect overview_after_shuffle(station.inbox.messages(), seed) == display.overview(station.inbox)
     spans = request.missing(station.inbox)
-    _ = station.inbox.receive(all_sent.filter(message => spans.any(span => span.has(message.id))))
+    answer = all_sent.filter(message => spans.any(span => span.has(message.id)))
+    _ = station.inbox.receive(Traffic { messages: answer })
     expect station.inbox.held.is_empty()
   }
 }
@@ -147,7 +148,7 @@ test "arrival order doesn't change the board, whatever the messages say" (
 ) {
   messages = forgeries.map(forgery => forgery.message())
   var inbox = Inbox()
-  _ = inbox.receive(messages)
+  _ = inbox.receive(Traffic { messages })
   expect overview_after_shuffle(messages, seed) == display.overview(inbox)
 }
 
@@ -160,7 +161,7 @@ test "a site's board is the whole one less the other site's lines, whatever the 
   forgeries: List<Forgery>,
 ) {
   var inbox = Inbox()
-  _ = inbox.receive(forgeries.map(forgery => forgery.message()))
+  _ = inbox.receive(Traffic { messages: forgeries.map(forgery => forgery.message()) })
   mill = display.site_overview(inbox, "MILL")
   expect (mill is not none) == forgeries.any(forgery => forgery.site == :mill)
   if mill is some(board) {
@@ -199,9 +200,9 @@ test "whatever acks say, they change only the board's request, and their order c
   messages = forgeries.map(forgery => forgery.message())
   acks = forged_acks.map(forgery => forgery.ack())
   var inbox = Inbox()
-  _ = inbox.receive(messages)
+  _ = inbox.receive(Traffic { messages })
   without_acks = board_without_request(inbox)
-  _ = inbox.receive([], acks)
+  _ = inbox.receive(Traffic { acks })
   expect board_without_request(inbox) == without_acks
 
   sent =
@@ -209,10 +210,9 @@ test "whatever acks say, they change only the board's request, and their order c
   var arrivals = sent + sent, shuffled = Inbox(), rng = random.new(seed)
   rng.shuffle(edit arrivals)
   for arrival in arrivals {
-    _ = match arrival {
-      :message(message) => shuffled.receive([message])
-      :ack(ack) => shuffled.receive([], [ack])
-    }
+    var batch = Traffic {}
+    batch.add(arrival)
+    _ = shuffled.receive(batch)
   }
 
   expect display.overview(shuffled) == display.overview(inbox)

@@ -200,23 +200,27 @@ fn without_repeats<T: Key + Copy>(arrivals: [T], known: [T]) -> List<T> {
 pub data Receipt { fresh: Traffic, decoded_before: Size }
 
 // Adds the messages and acks, and decodes all that it can.
-pub fn Inbox.receive(edit self, arrivals: [Message], acks: [Ack] = []) -> Receipt {
+pub fn Inbox.receive(edit self, arrivals: Traffic) -> Receipt {
   // No message is lost or made up.
   claim every message: Message {
-    @has(message) == ((old self).has(message) or arrivals.has(message))
+    @has(message) == ((old self).has(message) or arrivals.messages.has(message))
   }
 
   // The receipt has each message that the inbox gained, once. Those are what the log saves.
   claim every message: Message {
-    result.fresh.messages.has(message) == (arrivals.has(message) and not (old self).has(message))
+    result.fresh.messages.has(message)
+      == (arrivals.messages.has(message) and not (old self).has(message))
   }
 
   claim every message: Message { result.fresh.messages.count_of(message) <= 1 }
 
   // The same goes for acks.
-  claim every ack: Ack { @acks.has(ack) == ((old @acks).has(ack) or acks.has(ack)) }
   claim every ack: Ack {
-    result.fresh.acks.has(ack) == (acks.has(ack) and not (old @acks).has(ack))
+    @acks.has(ack) == ((old @acks).has(ack) or arrivals.acks.has(ack))
+  }
+
+  claim every ack: Ack {
+    result.fresh.acks.has(ack) == (arrivals.acks.has(ack) and not (old @acks).has(ack))
   }
 
   claim every ack: Ack { result.fresh.acks.count_of(ack) <= 1 }
@@ -227,8 +231,8 @@ pub fn Inbox.receive(edit self, arrivals: [Message], acks: [Ack] = []) -> Receip
 
   decoded_before = @decoded.messages.size
   fresh = Traffic {
-    messages: without_repeats(arrivals, @messages()),
-    acks: without_repeats(acks, @acks),
+    messages: without_repeats(arrivals.messages, @messages()),
+    acks: without_repeats(arrivals.acks, @acks),
   }
 
   // The order is only for speed. By depth, one pass is enough unless counters were made by hand or
@@ -242,7 +246,7 @@ pub fn Inbox.receive(edit self, arrivals: [Message], acks: [Ack] = []) -> Receip
 
     invariant every message: Message {
       (@decoded.messages.has(message) or waiting.has(message))
-        == ((old self).has(message) or arrivals.has(message))
+        == ((old self).has(message) or arrivals.messages.has(message))
     }
 
     waiting = @decoded.add_ready(waiting)

@@ -37,7 +37,7 @@ fn parse(contents: [u8]) -> Station {
   }
 
   var inbox = Inbox()
-  _ = inbox.receive(saved.messages, saved.acks)
+  _ = inbox.receive(saved)
   Station { call_sign, inbox }
 }
 
@@ -102,7 +102,7 @@ pub fn add<E>(
     contents = saved else fail Unreadable.missing
     var station = parse(contents)
     chosen = choose(station)
-    receipt = station.inbox.receive(chosen.messages, chosen.acks)
+    receipt = station.inbox.receive(chosen)
 
     // The log gains just what was chosen. This is a step, since a claim can't refer to `chosen`.
     prove (every message in chosen.messages { station.inbox.has(message) })

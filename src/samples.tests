@@ -22,10 +22,15 @@ pub fn sample_ack(body: Str) -> Ack {
   ack
 }
 
-pub fn inbox_of(bodies: [Text]) -> Inbox {
-  var inbox = Inbox(), heard = Traffic {}
+pub fn traffic_of(bodies: [Text]) -> Traffic {
+  var heard = Traffic {}
   for body in bodies { heard.add(parsed(body)) }
-  _ = inbox.receive(heard.messages, heard.acks)
+  heard
+}
+
+pub fn inbox_of(bodies: [Text]) -> Inbox {
+  var inbox = Inbox()
+  _ = inbox.receive(traffic_of(bodies))
   inbox
 }
 
