@@ -1,7 +1,8 @@
 // Every message that a station has, each either decoded or held for the reports that it depends on,
 // and every ack.
 import ./ack { Ack }
-import ./message { Id, Message, Name, Number, counts_others_once }
+import ./counters { Counters }
+import ./message { Id, Message, Name, counts_others_once }
 import ./traffic { Traffic }
 
 pub spec fn is_among(id: Id, messages: [Message]) -> Bool {
@@ -17,13 +18,11 @@ pub spec fn has_context(message: Message, messages: [Message]) -> Bool {
 
 // The decoded messages, each after all that its author had seen. So a team's are numbered from 1
 // with no gap, and a count for each team says which they are.
-pub type Decoded { pub readonly messages: List<Message> = [], counts: Map<Name, Number> = Map() }
-  claim every id: Id {
-    is_among(id, @messages) == (id.number <= (@counts.get(id.team) else 0))
-  }
+pub type Decoded { pub readonly messages: List<Message> = [], counts: Counters = Counters() }
+  claim every id: Id { is_among(id, @messages) == @counts.covers(id) }
   claim every at, message in @messages { has_context(message, @messages[..at]) }
 
-pub fn Decoded.count(self, team: Name) -> Int { @counts.get(team) else 0 }
+pub fn Decoded.count(self, team: Name) -> Int { @counts.count(team) }
 
 pub fn Decoded.has(self, id: Id) -> Bool { id.number <= @count(id.team) }
 
@@ -37,7 +36,7 @@ pub fn Decoded.counters(self, author: Name) -> List<Id> {
   claim counts_others_once(result, author)
 
   var counters = List<Id>()
-  for team, number in @counts {
+  for team, number in @counts.by_team {
     invariant counts_others_once(counters, author)
     invariant every counter in counters { not _rest.has(counter.team) }
 
@@ -45,7 +44,7 @@ pub fn Decoded.counters(self, author: Name) -> List<Id> {
   }
 
   prove every id: Id {
-    if id.team != author and @counts.get(id.team) is some(number) {
+    if id.team != author and @counts.by_team.get(id.team) is some(number) {
       counters.has(Id { team: id.team, number })
     }
   }
@@ -72,7 +71,7 @@ fn Decoded.add(edit self, take message: Message) {
   proved require has_context(message, @messages)
   claim @messages == old @messages + [old message]
 
-  @counts[message.id.team] = max(@count(message.id.team), message.id.number)
+  @counts.add_up_to(message.id)
   @messages.push(message)
 }
 

@@ -1,5 +1,5 @@
 // Messages, kept so that those past a counter are found without looking at the others.
-import ./counters { reaches }
+import ./counters { Counters }
 import ./message { Message, Name }
 
 pub type Index { by_team: Map<Name, List<Message>> }
@@ -34,19 +34,19 @@ fn numbered_above(messages: [Message], count: Int) -> List<Message> {
   copy messages[messages.partition_point(message => message.id.number <= count)..]
 }
 
-pub fn Index.beyond(self, highest: Map<Name, Int>) -> List<Message> {
+pub fn Index.beyond(self, counters: Counters) -> List<Message> {
   claim every message: Message {
-    result.has(message) == (@has(message) and not reaches(highest, message.id))
+    result.has(message) == (@has(message) and not counters.covers(message.id))
   }
 
   var later = List<Message>()
   for team, messages in @by_team {
     invariant every message: Message {
       later.has(message)
-        == (not _rest.has(message.id.team) and @has(message) and not reaches(highest, message.id))
+        == (not _rest.has(message.id.team) and @has(message) and not counters.covers(message.id))
     }
 
-    later.append(numbered_above(messages, highest.get(team) else 0))
+    later.append(numbered_above(messages, counters.count(team)))
   }
 
   later

@@ -1,7 +1,7 @@
 // The request for missing messages, such as `NEED ALPHA:2-4,7 BRAVO:1`. It has no check, so that
 // it can be typed by hand. At worst, a garbled one fetches the wrong messages.
 import ./ack { is_counted_by }
-import ./counters { highest_seen, reaches }
+import ./counters { Counters }
 import ./inbox { Inbox, is_among }
 import ./message { Id, Message, Name, Number, parse_name }
 import ./wire { parse_number }
@@ -69,13 +69,13 @@ pub fn missing(inbox: Inbox) -> List<Span> {
   }
 
   var spans = List<Span>()
-  highest = highest_seen(inbox.held, inbox.acks)
+  wanted = Counters.seen_by(inbox.held, inbox.acks)
   held = numbers_by_team(inbox.held)
-  for team, last in highest {
+  for team, last in wanted.by_team {
     invariant every id: Id {
       asks_for(spans, id)
         == (not _rest.has(id.team)
-          and reaches(highest, id)
+          and wanted.covers(id)
           and not is_among(id, inbox.decoded.messages)
           and not is_among(id, inbox.held))
     }

@@ -1,6 +1,6 @@
 // The other stations that a log knows of, and what each has acknowledged.
 import ./ack { Ack, is_counted_by }
-import ./counters { highest_seen, reaches }
+import ./counters { Counters }
 import ./inbox { Inbox }
 import ./message { Id, Message, Name }
 import ./station { Station }
@@ -55,15 +55,16 @@ fn add_call_signs(edit call_signs: Set<Name>, sender: Name, counters: [Id]) {
   for counter in counters { call_signs.add(counter.team) }
 }
 
-// Returns what a station has acknowledged, given the messages and acks that it sent.
+// Returns what a station has acknowledged, given the messages and acks that it sent. That includes
+// all of its own messages, since it wrote them.
 fn acknowledged_by(
   station: Name,
   messages: [Message],
   acks: [Ack],
   shared_call_signs: Set<Name>,
-) -> Map<Name, Int> {
+) -> Counters {
   claim every id: Id {
-    reaches(result, id)
+    result.covers(id)
       == (not shared_call_signs.has(station)
         and not shared_call_signs.has(id.team)
         and (id.team == station
@@ -71,19 +72,19 @@ fn acknowledged_by(
           or any ack in acks { is_counted_by(id, ack) }))
   }
 
-  if shared_call_signs.has(station) { return Map() }
-  var highest = highest_seen(messages, acks)
-  highest[station] = Int.max_value()
-  highest.retain((team, _) => not shared_call_signs.has(team))
-  highest
+  if shared_call_signs.has(station) { return Counters() }
+  var acknowledged = Counters.seen_by(messages, acks)
+  acknowledged.add_all_from(station)
+  acknowledged.remove_all_from(shared_call_signs)
+  acknowledged
 }
 
 // Returns each station, with what it has acknowledged.
-pub fn acknowledgements(log: Station, named: [Name]) -> Map<Name, Map<Name, Int>> {
+pub fn acknowledgements(log: Station, named: [Name]) -> Map<Name, Counters> {
   claim every station: Name { result.has(station) == is_station(log, named, station) }
   claim every station, acknowledged in result {
     every id: Id {
-      reaches(acknowledged, id) == has_acknowledged(station, id, log.inbox)
+      acknowledged.covers(id) == has_acknowledged(station, id, log.inbox)
     }
   }
 
@@ -93,7 +94,7 @@ pub fn acknowledgements(log: Station, named: [Name]) -> Map<Name, Map<Name, Int>
   shared_call_signs = log.inbox.shared_call_signs()
 
   call_signs = call_signs_in(messages, log.inbox.acks).union(Set.of(named))
-  var by_station = Map<Name, Map<Name, Int>>()
+  var by_station = Map<Name, Counters>()
   for station in call_signs {
     invariant every done: Name {
       by_station.has(done)
@@ -102,7 +103,7 @@ pub fn acknowledgements(log: Station, named: [Name]) -> Map<Name, Map<Name, Int>
 
     invariant every done, acknowledged in by_station {
       every id: Id {
-        reaches(acknowledged, id) == has_acknowledged(done, id, log.inbox)
+        acknowledged.covers(id) == has_acknowledged(done, id, log.inbox)
       }
     }
 

@@ -1,7 +1,7 @@
 // Which stations may not know of a hazard, and what to resend to each.
 import ./ack { Ack }
 import ./board { Board, Report, arrival_order_is_ignored, held_hazards, reports_in, says, stands }
-import ./counters { raise, raise_to_seen, reaches }
+import ./counters { Counters }
 import ./inbox { Inbox, same_messages_decode_alike }
 import ./message { Id, Message, Name }
 import ./message_index { Index }
@@ -42,30 +42,30 @@ fn hazards_on_board(inbox: Inbox) -> Set<Report> {
 }
 
 // Returns these messages and all that they had seen, less what's acknowledged.
-fn with_context(missed: [Message], acknowledged: Map<Name, Int>) -> List<Span> {
+fn with_context(missed: [Message], acknowledged: Counters) -> List<Span> {
   claim every id: Id {
     asks_for(result, id)
-      == (not reaches(acknowledged, id)
+      == (not acknowledged.covers(id)
         and any message in missed { id == message.id or message.had_seen(id) })
   }
 
-  var highest = Map<Name, Int>(), spans = List<Span>()
+  var wanted = Counters(), spans = List<Span>()
   for at, message in missed {
     invariant every id: Id {
-      reaches(highest, id) == any done in missed[..at] { id == done.id or done.had_seen(id) }
+      wanted.covers(id) == any done in missed[..at] { id == done.id or done.had_seen(id) }
     }
 
-    raise_to_seen(edit highest, message)
-    raise(edit highest, message.id)
+    wanted.add_seen_by(message)
+    wanted.add_up_to(message.id)
   }
 
-  for team, last in highest {
+  for team, last in wanted.by_team {
     invariant every id: Id {
       asks_for(spans, id)
-        == (not _rest.has(id.team) and reaches(highest, id) and not reaches(acknowledged, id))
+        == (not _rest.has(id.team) and wanted.covers(id) and not acknowledged.covers(id))
     }
 
-    spans.append(gaps(team, acknowledged.get(team) else 0, last, []))
+    spans.append(gaps(team, acknowledged.count(team), last, []))
   }
 
   spans.sorted_by(span => span.team[..])
@@ -124,35 +124,31 @@ fn messages_reporting(hazards: Set<Report>, inbox: Inbox) -> Index {
   Index(inbox.messages().filter(message => reports_any(message, hazards)))
 }
 
-spec fn misses(acknowledged: Map<Name, Int>, warnings: Index, report: Report) -> Bool {
-  not reaches(acknowledged, report.source)
+spec fn misses(acknowledged: Counters, warnings: Index, report: Report) -> Bool {
+  not acknowledged.covers(report.source)
     and any message: Message { warnings.has(message) and says(message, report) }
 }
 
-spec fn needs(acknowledged: Map<Name, Int>, warnings: Index, id: Id) -> Bool {
-  not reaches(acknowledged, id) and any message: Message {
+spec fn needs(acknowledged: Counters, warnings: Index, id: Id) -> Bool {
+  not acknowledged.covers(id) and any message: Message {
     warnings.has(message)
-      and not reaches(acknowledged, message.id)
+      and not acknowledged.covers(message.id)
       and (id == message.id or message.had_seen(id))
   }
 }
 
 // `stations` has what each has acknowledged, and `warnings` the messages that report the hazards.
-fn Unheard.among(
-  stations: Map<Name, Map<Name, Int>>,
-  warnings: Index,
-  hazards: Set<Report>,
-) -> Unheard {
+fn Unheard.among(stations: Map<Name, Counters>, warnings: Index, hazards: Set<Report>) -> Unheard {
   claim every station: Name, hazard: Report {
     result.lists(station, hazard)
       == (hazards.has(hazard)
-        and stations.get(station) is some(heard)
-        and misses(heard, warnings, hazard))
+        and stations.get(station) is some(acknowledged)
+        and misses(acknowledged, warnings, hazard))
   }
 
   claim every station: Name, id: Id {
     result.advises(station, id)
-      == (stations.get(station) is some(heard) and needs(heard, warnings, id))
+      == (stations.get(station) is some(acknowledged) and needs(acknowledged, warnings, id))
   }
 
   var unheard = Unheard { stations: Map(), resends: Map() }
@@ -161,15 +157,15 @@ fn Unheard.among(
       unheard.lists(done, hazard)
         == (not _rest.has(done)
           and hazards.has(hazard)
-          and stations.get(done) is some(heard)
-          and misses(heard, warnings, hazard))
+          and stations.get(done) is some(acknowledged)
+          and misses(acknowledged, warnings, hazard))
     }
 
     invariant every done: Name, id: Id {
       unheard.advises(done, id)
         == (not _rest.has(done)
-          and stations.get(done) is some(heard)
-          and needs(heard, warnings, id))
+          and stations.get(done) is some(acknowledged)
+          and needs(acknowledged, warnings, id))
     }
 
     unheard.add(station, acknowledged, warnings, hazards)
@@ -181,7 +177,7 @@ fn Unheard.among(
 fn Unheard.add(
   edit self,
   station: Name,
-  acknowledged: Map<Name, Int>,
+  acknowledged: Counters,
   warnings: Index,
   hazards: Set<Report>,
 ) {
