@@ -167,14 +167,16 @@ pub fn is_disputed(reports: [Report]) -> Bool {
   reports.any(report => report.change != reports[0].change)
 }
 
-// A hazard can't wait for its message to be decoded. All else can, including an all-clear.
-pub fn held_hazards(held: [Message]) -> List<Report> {
+// Returns the hazards that are reported present. Those can't wait for a message to be decoded or
+// saved. All else can, including an all-clear.
+pub fn hazards_in(messages: [Message]) -> List<Report> {
   claim every report: Report {
     result.has(report)
-      == (report.change is :hazard(_, :present) and any message in held { says(message, report) })
+      == (report.change is :hazard(_, :present)
+        and any message in messages { says(message, report) })
   }
 
-  held
+  messages
     .flat_map(message => reports_in(message))
     .filter(report => report.change is :hazard(_, :present))
 }
@@ -194,7 +196,7 @@ pub proof fn no_hazard_is_hidden(inbox: Inbox, message: Message, name: Name) {
 
   spec hazard = Report { source: message.id, site: message.site, change: :hazard(name, :present) }
   claim Board.of(inbox).shows(hazard)
-    or held_hazards(inbox.held).has(hazard)
+    or hazards_in(inbox.held).has(hazard)
     or any later in inbox.decoded.messages { follows_up(later, hazard) }
 }
 

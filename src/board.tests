@@ -38,7 +38,7 @@ test "other fields, hazards and sites are left alone" {
 test "a held message shows its hazards, and clears none" {
   bodies: List<Text> = ["A:1 X +GAS", "A:3 X -GAS +FIRE A=OPEN"]
   expect summary(reports(bodies, :hazard("GAS"))) == "A:1 present"
-  expect held_hazards(inbox_of(bodies).held).map(report => report.change)
+  expect hazards_in(inbox_of(bodies).held).map(report => report.change)
     == [:hazard("FIRE", :present)]
 }
 

@@ -1,9 +1,9 @@
 // What coordinators read. Everything on the board is sorted, so arrival order can't show through.
 import unicode
 import ./ack { Ack }
-import ./board { Board, Report, Topic, held_hazards, no_site_is_lost, says }
+import ./board { Board, Report, Topic, hazards_in, no_site_is_lost, says }
 import ./inbox { Inbox, Receipt }
-import ./listing { Row, Side, disputes, held_at, rows_at, sides_of, site_rows }
+import ./listing { Row, Side, disputes, held_at, rows_at, sides_of, all_rows }
 import ./message { Change, Id, Message, Name }
 import ./request
 import ./unheard { Unheard }
@@ -27,7 +27,7 @@ fn cells(row: Row, sources_width: Size) -> List<Text> {
   [site, change.field().label(), change.value(), marked_sources]
 }
 
-fn site_lines(rows: [Row]) -> List<Text> {
+fn row_lines(rows: [Row]) -> List<Text> {
   widths = rows.map(row => list_ids(row.side.sources).size)
   sources_width = widths.filter(width => width <= max_sources_width).max() else 0
   aligned = unicode.format_table(rows.map(row => cells(row, sources_width)).sorted(), [])
@@ -52,7 +52,7 @@ fn held_lines(inbox: Inbox, held: [Message]) -> List<Text> {
     .map(((_, line)) => line)
 }
 
-fn clash_warnings(inbox: Inbox) -> List<Text> {
+fn shared_call_sign_warnings(inbox: Inbox) -> List<Text> {
   var lines = List<Text>()
   for team, ids in inbox.clashes().keys().group_by(id => id.team) {
     lines.push(
@@ -73,17 +73,17 @@ fn section(title: Str, lines: [Text]) -> Text {
 fn lay_out(inbox: Inbox, rows: [Row], held: [Message]) -> Text {
   need: List<Text> = if request.encode(request.missing(inbox)) is some(line) { [line] } else { [] }
   var sections: List<Text> = [
-    section("SITES", site_lines(rows)),
+    section("SITES", row_lines(rows)),
     section("DISAGREEMENTS", disagreements(rows)),
     section("HELD", held_lines(inbox, held)),
     section("REQUEST", need),
   ]
-  warnings = clash_warnings(inbox)
+  warnings = shared_call_sign_warnings(inbox)
   if not warnings.is_empty() { sections.push(section("WARNINGS", warnings)) }
   sections.join("\n")
 }
 
-pub fn overview(inbox: Inbox) -> Text { lay_out(inbox, site_rows(inbox), inbox.held) }
+pub fn overview(inbox: Inbox) -> Text { lay_out(inbox, all_rows(inbox), inbox.held) }
 
 // Returns none if there are no reports of the site, since an empty board would look safe.
 pub fn site_overview(inbox: Inbox, site: Name) -> Text? {
@@ -141,7 +141,7 @@ fn verdict_lines(inbox: Inbox, start: Size) -> List<Text> {
   verdicts_since(inbox, start, verdict_line).lines
 }
 
-spec fn warns_of(message: Message, hazard: Report) -> Bool {
+spec fn reports_hazard(message: Message, hazard: Report) -> Bool {
   says(message, hazard) and hazard.change is :hazard(_, :present)
 }
 
@@ -149,16 +149,16 @@ fn hazard_line(hazard: Report) -> Text { "{describe(hazard)}: AWAITING CONTEXT" 
 
 fn held_notice(inbox: Inbox, message: Message) -> List<Text> {
   claim every hazard: Report {
-    if warns_of(message, hazard) { result.has(hazard_line(hazard)) }
+    if reports_hazard(message, hazard) { result.has(hazard_line(hazard)) }
   }
 
   ["{message.id} {message.site} held: {waits_for(inbox, message)}"]
-    + held_hazards([message]).map(hazard => hazard_line(hazard))
+    + hazards_in([message]).map(hazard => hazard_line(hazard))
 }
 
 fn held_notices(inbox: Inbox, fresh: [Message]) -> List<Text> {
   claim every message: Message, hazard: Report {
-    if fresh.has(message) and inbox.held.has(message) and warns_of(message, hazard) {
+    if fresh.has(message) and inbox.held.has(message) and reports_hazard(message, hazard) {
       result.has(hazard_line(hazard))
     }
   }
@@ -181,7 +181,7 @@ pub fn news(inbox: Inbox, receipt: Receipt) -> List<Text> {
   var lines = verdict_lines(inbox, receipt.decoded_before)
   lines.append(held_notices(inbox, receipt.fresh.messages))
   lines.append(receipt.fresh.acks.map(ack => ack_line(ack)))
-  lines.append(clash_warnings(inbox))
+  lines.append(shared_call_sign_warnings(inbox))
   if request.encode(request.missing(inbox)) is some(line) { lines.push(line) }
   lines
 }
@@ -191,10 +191,12 @@ fn unsaved_line(hazard: Report) -> Text { "{describe(hazard)}: MAY NOT BE SAVED"
 // These messages couldn't be added to the log, so they show what held ones would.
 pub fn unsaved_hazards(messages: [Message]) -> List<Text> {
   claim every message: Message, hazard: Report {
-    if messages.has(message) and warns_of(message, hazard) { result.has(unsaved_line(hazard)) }
+    if messages.has(message) and reports_hazard(message, hazard) {
+      result.has(unsaved_line(hazard))
+    }
   }
 
-  held_hazards(messages).map(hazard => unsaved_line(hazard))
+  hazards_in(messages).map(hazard => unsaved_line(hazard))
 }
 
 fn unshown_line(hazard: Report) -> Text { "{describe(hazard)}: SAVED BUT NOT SHOWN" }
@@ -202,10 +204,10 @@ fn unshown_line(hazard: Report) -> Text { "{describe(hazard)}: SAVED BUT NOT SHO
 // These messages have just been added to the log, but their news couldn't be printed.
 pub fn lost_news(saved: [Message]) -> List<Text> {
   claim every message: Message, hazard: Report {
-    if saved.has(message) and warns_of(message, hazard) { result.has(unshown_line(hazard)) }
+    if saved.has(message) and reports_hazard(message, hazard) { result.has(unshown_line(hazard)) }
   }
 
-  var lines = held_hazards(saved).map(hazard => unshown_line(hazard))
+  var lines = hazards_in(saved).map(hazard => unshown_line(hazard))
   if not saved.is_empty() { lines.push("the messages are saved, and board shows them") }
   lines
 }

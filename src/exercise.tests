@@ -1,7 +1,7 @@
 // Whole exercises, checked against the model.
 import random
 import ./ack { Ack }
-import ./board { Board, Report, held_hazards }
+import ./board { Board, Report, hazards_in }
 import ./display
 import ./inbox { Inbox }
 import ./message { Change, Id, Message, Name }
@@ -40,7 +40,7 @@ fn expect_model(inbox: Inbox, view: View) {
 
   shown = Board.of(inbox).standing.values().flat_map(reports => reports)
   expect_reports(shown, view.standing(), view.sent)
-  expect_reports(held_hazards(inbox.held), view.held_hazards(), view.sent)
+  expect_reports(hazards_in(inbox.held), view.held_hazards(), view.sent)
   expect display.overview(inbox) == board_text(view)
   for site in Site.all {
     expect display.site_overview(inbox, site.word) == site_board_text(view, site)

@@ -1,5 +1,5 @@
 // What the printed board lists, before it's laid out.
-import ./board { Board, Report, Topic, follows_up, held_hazards, is_disputed, says, stands }
+import ./board { Board, Report, Topic, follows_up, hazards_in, is_disputed, says, stands }
 import ./inbox { Inbox }
 import ./message { Change, Id, Message, Name, same_field }
 
@@ -96,14 +96,14 @@ fn standing_rows(board: Board) -> List<Row> {
 }
 
 // Lists each report that stands and each held hazard, with the right mark, and nothing else.
-pub fn site_rows(inbox: Inbox) -> List<Row> {
+pub fn all_rows(inbox: Inbox) -> List<Row> {
   claim every report: Report, mark: Mark {
     has_row(result, report, mark) == deserves_row(report, mark, inbox)
   }
 
   claim every row in result { row.side.sources.size > 0 }
 
-  standing_rows(Board.of(inbox)) + rows_of(held_hazards(inbox.held), :awaiting_context)
+  standing_rows(Board.of(inbox)) + rows_of(hazards_in(inbox.held), :awaiting_context)
 }
 
 // The whole inbox decides what stands, since a message's context may be about any site.
@@ -114,7 +114,7 @@ pub fn rows_at(inbox: Inbox, site: Name) -> List<Row> {
 
   claim every row in result { row.side.site == site and row.side.sources.size > 0 }
 
-  site_rows(inbox).filter(row => row.side.site == site)
+  all_rows(inbox).filter(row => row.side.site == site)
 }
 
 pub fn held_at(inbox: Inbox, site: Name) -> List<Message> {
@@ -140,7 +140,7 @@ pub fn disputes(rows: [Row]) -> Map<Topic, List<Side>> {
 // A hazard that has arrived has a row, unless someone who had seen it has reported on it since.
 pub proof fn every_hazard_has_a_row(inbox: Inbox, message: Message, hazard: Report) {
   require inbox.has(message), says(message, hazard), hazard.change is :hazard(_, :present)
-  claim (any row in site_rows(inbox) { row.side.lists(hazard) })
+  claim (any row in all_rows(inbox) { row.side.lists(hazard) })
     or any later in inbox.decoded.messages { follows_up(later, hazard) }
 }
 

@@ -9,7 +9,7 @@ fn summary(rows: [Row]) -> List<Text> {
 test "reports share a row only if they have the same site, value and mark" {
   inbox =
     inbox_of(["A:1 X +GAS", "B:1 X +GAS", "C:1 X -GAS", "D:2 X +GAS", "E:2 X +GAS", "F:2 Y +GAS"])
-  expect summary(site_rows(inbox)) == [
+  expect summary(all_rows(inbox)) == [
     "X cleared 1 disputed",
     "X present 2 awaiting_context",
     "X present 2 disputed",
@@ -18,7 +18,7 @@ test "reports share a row only if they have the same site, value and mark" {
 }
 
 test "a held hazard isn't yet in dispute with an all-clear that stands" {
-  rows = site_rows(inbox_of(["A:1 X -GAS", "B:2 X +GAS"]))
+  rows = all_rows(inbox_of(["A:1 X -GAS", "B:2 X +GAS"]))
   expect summary(rows) == ["X cleared 1 undisputed", "X present 1 awaiting_context"]
   expect disputes(rows).is_empty()
 }

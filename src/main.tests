@@ -301,7 +301,7 @@ test "a write whose output was lost says what to resend, and so does its retry" 
   })
 }
 
-test "the retry of a lost write sends its warnings, which gets the rest requested" with scenarios {
+test "the retry of a lost write sends its dangers, which gets the rest requested" with scenarios {
   with_logs(() => {
     process = start_command("write a mill --access blocked --hazard gas --search suspended")
     process.close_output()

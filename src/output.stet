@@ -12,7 +12,7 @@ pub fn print_lines(lines: [Text]) { print(lines.map(line => "{line}\n").join("")
 
 pub fn complain(message: Str) { Log.line("sitrep: {system.unquoted_line(message)}") }
 
-pub fn warn(lines: [Text]) {
+pub fn print_error_lines(lines: [Text]) {
   claim every line in lines { io.print_error("sitrep: {line}") called }
 
   for line in lines { io.print_error("sitrep: {line}") }

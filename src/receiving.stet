@@ -6,7 +6,7 @@ import ./inbox { Inbox, Receipt }
 import ./line_reader { LineReader }
 import ./log_file
 import ./message { Message }
-import ./output { print_lines, warn }
+import ./output { print_lines, print_error_lines }
 import ./traffic { Traffic }
 
 // How long a busy log may keep a hazard off the screen.
@@ -35,7 +35,9 @@ fn wait_for_log(attempt: Attempt, previous_save: Duration) -> Duration {
 // What a short wait means in claims. It doesn't use the constants, so that it can check them.
 spec fn is_short(wait: Duration) -> Bool { wait <= 1s }
 
-fn show_unsaved_hazards(messages: [Message]) { warn(display.unsaved_hazards(messages)) }
+fn show_unsaved_hazards(messages: [Message]) {
+  print_error_lines(display.unsaved_hazards(messages))
+}
 
 // Saves what was heard. While the log is busy, it adds all that arrives to `heard`, and shows the
 // hazards at once.
@@ -101,9 +103,9 @@ fn receive_traffic(log: Path, edit feed: Feed, take heard: Traffic, previous_sav
     }
   }
 
-  // If it fails once the log has gained messages, it warns of just those.
+  // If it fails once the log has gained messages, it shows the hazards of just those.
   claim after log_file.add(_, _, _) returned (_, receipt) {
-    succeeds or warn(display.lost_news(receipt.fresh.messages)) returned _
+    succeeds or print_error_lines(display.lost_news(receipt.fresh.messages)) returned _
   }
 
   // It never waits long for another command while it has hazards that it hasn't shown.
@@ -118,7 +120,7 @@ fn receive_traffic(log: Path, edit feed: Feed, take heard: Traffic, previous_sav
   (inbox, receipt) = save(log, edit feed, edit heard, previous_save)
   print_news(inbox, receipt, heard.count() - receipt.fresh.count()) catch e {
     // A retry would call these messages repeats, and show none of their hazards.
-    warn(display.lost_news(receipt.fresh.messages))
+    print_error_lines(display.lost_news(receipt.fresh.messages))
     fail e
   }
 }

@@ -2,7 +2,7 @@
 import ./ack { Ack, is_counted_by }
 import ./board { Board, Report, Topic, follows_up, stands }
 import ./inbox { Inbox, is_among }
-import ./listing { site_rows }
+import ./listing { all_rows }
 import ./message { Change, Id, Message, Name, same_field, sets_each_field_once }
 import ./request
 
@@ -12,7 +12,7 @@ pub data Station { call_sign: Name, inbox: Inbox }
 pub type Refusal = call_sign_shared | own_messages_missing
 
 // A finding that could get someone hurt if they never heard of it.
-pub spec fn is_warning(change: Change) -> Bool {
+pub spec fn is_danger(change: Change) -> Bool {
   match change {
     :access(access) => access != :open
     :hazard(_, presence) => presence != :cleared
@@ -106,7 +106,7 @@ fn is_news(board: Board, held: [Message], site: Name, change: Change) -> Bool {
   })
 }
 
-// Returns the station's next message, or none if there's nothing to send. A warning is sent even if
+// Returns the station's next message, or none if there's nothing to send. A danger is sent even if
 // it isn't news, or an all-clear or an "open" that's on its way would replace it with no dispute.
 pub fn Station.compose(self, site: Name, findings: [Change]) -> Message? {
   proved require sets_each_field_once(findings)
@@ -122,10 +122,10 @@ pub fn Station.compose(self, site: Name, findings: [Change]) -> Message? {
     not is_among(message.id, @inbox.decoded.messages) and not is_among(message.id, @inbox.held)
   }
 
-  // Every warning that's found is in the message, whatever the station already has.
+  // Every danger that's found is in the message, whatever the station already has.
   claim if succeeds {
     every change in findings {
-      if is_warning(change) { result is some(message) and message.changes.has(change) }
+      if is_danger(change) { result is some(message) and message.changes.has(change) }
     }
   }
 
@@ -139,12 +139,12 @@ pub fn Station.compose(self, site: Name, findings: [Change]) -> Message? {
     }
   }
 
-  // It has each warning and each other finding that's a change, and nothing else. If there's none,
+  // It has each danger and each other finding that's a change, and nothing else. If there's none,
   // there's no message.
   claim if succeeds {
     every change: Change {
       (result is some(message) and message.changes.has(change))
-        == (findings.has(change) and (is_warning(change) or not is_unchanged(@inbox, site, change)))
+        == (findings.has(change) and (is_danger(change) or not is_unchanged(@inbox, site, change)))
     }
   }
 
@@ -185,26 +185,26 @@ pub proof fn found_hazards_stay(
   require not author.inbox.is_shared(author.call_sign), not author.is_behind_itself()
   claim author.compose(hazard.site, findings) is some(message)
     and if message.id == hazard.source and reader.has(message) {
-      (any row in site_rows(reader) { row.side.lists(hazard) })
+      (any row in all_rows(reader) { row.side.lists(hazard) })
         or any later in reader.decoded.messages { follows_up(later, hazard) }
     }
 }
 
-// Any warning that a team finds has a row, under its new message, on every board that has decoded
+// Any danger that a team finds has a row, under its new message, on every board that has decoded
 // that message, unless someone who had seen that very message has reported on its field since.
-pub proof fn found_warnings_stay(
+pub proof fn found_dangers_stay(
   author: Station,
   findings: [Change],
-  warning: Report,
+  danger: Report,
   reader: Inbox,
 ) {
   require sets_each_field_once(findings)
-  require findings.has(warning.change), is_warning(warning.change)
+  require findings.has(danger.change), is_danger(danger.change)
   require not author.inbox.is_shared(author.call_sign), not author.is_behind_itself()
-  claim author.compose(warning.site, findings) is some(message)
-    and if message.id == warning.source and reader.decoded.messages.has(message) {
-      (any row in site_rows(reader) { row.side.lists(warning) })
-        or any later in reader.decoded.messages { follows_up(later, warning) }
+  claim author.compose(danger.site, findings) is some(message)
+    and if message.id == danger.source and reader.decoded.messages.has(message) {
+      (any row in all_rows(reader) { row.side.lists(danger) })
+        or any later in reader.decoded.messages { follows_up(later, danger) }
     }
 }
 

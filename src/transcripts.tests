@@ -97,8 +97,8 @@ fn Transcript.expect_end(self, feed: HostProcess, end: End, was_busy: Bool) {
     .join("")
   expect stderr.ends_with(end.error)
   for hazard in hazards(@lines) {
-    warning = "sitrep: {hazard}: MAY NOT BE SAVED\n"
-    if was_busy and stderr.cut_text(warning) is (start, some(rest)) { stderr = start + rest }
+    unsaved = "sitrep: {hazard}: MAY NOT BE SAVED\n"
+    if was_busy and stderr.cut_text(unsaved) is (start, some(rest)) { stderr = start + rest }
   }
 
   expect_fates(@lines, feed.stdout(), stderr.trim_suffix(end.error))

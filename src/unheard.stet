@@ -1,6 +1,6 @@
 // Which stations may not know of a hazard, and what to resend to each.
 import ./ack { Ack }
-import ./board { Board, Report, arrival_order_is_ignored, held_hazards, reports_in, says, stands }
+import ./board { Board, Report, arrival_order_is_ignored, hazards_in, reports_in, says, stands }
 import ./counters { Counters }
 import ./inbox { Inbox, same_messages_decode_alike }
 import ./message { Id, Message, Name }
@@ -38,7 +38,7 @@ fn hazards_on_board(inbox: Inbox) -> Set<Report> {
   prove every report: Report { standing.has(report) == board.shows(report) }
 
   present = standing.filter(report => report.change is :hazard(_, :present))
-  Set.of(present + held_hazards(inbox.held))
+  Set.of(present + hazards_in(inbox.held))
 }
 
 // Returns these messages and all that they had seen, less what's acknowledged.
@@ -94,8 +94,8 @@ pub fn Unheard.of(log: Station, named: [Name]) -> Unheard {
   }
 
   hazards = hazards_on_board(log.inbox)
-  warnings = messages_reporting(hazards, log.inbox)
-  Unheard.among(acknowledgements(log, named), warnings, hazards)
+  reporting = messages_reporting(hazards, log.inbox)
+  Unheard.among(acknowledgements(log, named), reporting, hazards)
 }
 
 fn reported_in(messages: [Message], hazards: Set<Report>) -> List<Report> {
@@ -124,31 +124,31 @@ fn messages_reporting(hazards: Set<Report>, inbox: Inbox) -> Index {
   Index(inbox.messages().filter(message => reports_any(message, hazards)))
 }
 
-spec fn misses(acknowledged: Counters, warnings: Index, report: Report) -> Bool {
+spec fn misses(acknowledged: Counters, reporting: Index, report: Report) -> Bool {
   not acknowledged.covers(report.source)
-    and any message: Message { warnings.has(message) and says(message, report) }
+    and any message: Message { reporting.has(message) and says(message, report) }
 }
 
-spec fn needs(acknowledged: Counters, warnings: Index, id: Id) -> Bool {
+spec fn needs(acknowledged: Counters, reporting: Index, id: Id) -> Bool {
   not acknowledged.covers(id) and any message: Message {
-    warnings.has(message)
+    reporting.has(message)
       and not acknowledged.covers(message.id)
       and (id == message.id or message.had_seen(id))
   }
 }
 
-// `stations` has what each has acknowledged, and `warnings` the messages that report the hazards.
-fn Unheard.among(stations: Map<Name, Counters>, warnings: Index, hazards: Set<Report>) -> Unheard {
+// `stations` has what each has acknowledged, and `reporting` the messages that report the hazards.
+fn Unheard.among(stations: Map<Name, Counters>, reporting: Index, hazards: Set<Report>) -> Unheard {
   claim every station: Name, hazard: Report {
     result.lists(station, hazard)
       == (hazards.has(hazard)
         and stations.get(station) is some(acknowledged)
-        and misses(acknowledged, warnings, hazard))
+        and misses(acknowledged, reporting, hazard))
   }
 
   claim every station: Name, id: Id {
     result.advises(station, id)
-      == (stations.get(station) is some(acknowledged) and needs(acknowledged, warnings, id))
+      == (stations.get(station) is some(acknowledged) and needs(acknowledged, reporting, id))
   }
 
   var unheard = Unheard { stations: Map(), resends: Map() }
@@ -158,17 +158,17 @@ fn Unheard.among(stations: Map<Name, Counters>, warnings: Index, hazards: Set<Re
         == (not _rest.has(done)
           and hazards.has(hazard)
           and stations.get(done) is some(acknowledged)
-          and misses(acknowledged, warnings, hazard))
+          and misses(acknowledged, reporting, hazard))
     }
 
     invariant every done: Name, id: Id {
       unheard.advises(done, id)
         == (not _rest.has(done)
           and stations.get(done) is some(acknowledged)
-          and needs(acknowledged, warnings, id))
+          and needs(acknowledged, reporting, id))
     }
 
-    unheard.add(station, acknowledged, warnings, hazards)
+    unheard.add(station, acknowledged, reporting, hazards)
   }
 
   unheard
@@ -178,22 +178,23 @@ fn Unheard.add(
   edit self,
   station: Name,
   acknowledged: Counters,
-  warnings: Index,
+  reporting: Index,
   hazards: Set<Report>,
 ) {
   proved require every id: Id { not @advises(station, id) }
   claim every other: Name, hazard: Report {
     @lists(other, hazard)
       == ((old self).lists(other, hazard)
-        or (other == station and hazards.has(hazard) and misses(acknowledged, warnings, hazard)))
+        or (other == station and hazards.has(hazard) and misses(acknowledged, reporting, hazard)))
   }
 
   claim every other: Name, id: Id {
     @advises(other, id)
-      == ((old self).advises(other, id) or (other == station and needs(acknowledged, warnings, id)))
+      == ((old self).advises(other, id)
+        or (other == station and needs(acknowledged, reporting, id)))
   }
 
-  missed = warnings.beyond(acknowledged)
+  missed = reporting.beyond(acknowledged)
   if missed.is_empty() { return }
   @list(station, reported_in(missed, hazards))
   @resends[station] = with_context(missed, acknowledged)
