@@ -220,22 +220,22 @@ pub fn nothing_to_send(inbox: Inbox, site: Name, findings: [Change]) -> Text {
     + "If it wasn't heard, resend {list_ids(reports.map(report => report.source), " ")}"
 }
 
-fn unheard_line(hazard: Report, stations: [Name]) -> Text {
+fn unheard_line(hazard: Report, call_signs: [Name]) -> Text {
   "{hazard.site} {hazard.change.field().label()} ({hazard.source}): "
-    + "not acknowledged by {stations.sorted().join(", ")}"
+    + "not acknowledged by {call_signs.sorted().join(", ")}"
 }
 
-fn resend_line(station: Name, spans: [request.Span]) -> Text {
-  request.spell("for {station}, resend", spans)
+fn resend_line(call_sign: Name, spans: [request.Span]) -> Text {
+  request.spell("for {call_sign}, resend", spans)
 }
 
 pub fn unheard_lines(unheard: Unheard) -> List<Text> {
-  claim every hazard, listed in unheard.stations { result.has(unheard_line(hazard, listed)) }
-  claim every station, spans in unheard.resends { result.has(resend_line(station, spans)) }
+  claim every hazard, listed in unheard.call_signs { result.has(unheard_line(hazard, listed)) }
+  claim every call_sign, spans in unheard.resends { result.has(resend_line(call_sign, spans)) }
 
-  hazards = unheard.stations.keys()
+  hazards = unheard.call_signs.keys()
     .sorted_by(hazard => (hazard.site[..], hazard.change.field().label(), hazard.source))
-  stations = unheard.resends.keys().sorted()
-  hazards.map(hazard => unheard_line(hazard, unheard.stations[hazard]))
-    + stations.map(station => resend_line(station, unheard.resends[station]))
+  call_signs = unheard.resends.keys().sorted()
+  hazards.map(hazard => unheard_line(hazard, unheard.call_signs[hazard]))
+    + call_signs.map(call_sign => resend_line(call_sign, unheard.resends[call_sign]))
 }

@@ -14,20 +14,24 @@ spec fn mentions(messages: [Message], acks: [Ack], team: Name) -> Bool {
     }
 }
 
-pub spec fn is_station(log: Station, named: [Name], call_sign: Name) -> Bool {
-  call_sign != log.call_sign
+pub spec fn is_on_roster(station: Station, named: [Name], call_sign: Name) -> Bool {
+  call_sign != station.call_sign
     and (named.has(call_sign)
-      or mentions(log.inbox.decoded.messages + log.inbox.held, log.inbox.acks, call_sign))
+      or mentions(
+        station.inbox.decoded.messages + station.inbox.held,
+        station.inbox.acks,
+        call_sign,
+      ))
 }
 
-pub spec fn has_acknowledged(station: Name, id: Id, inbox: Inbox) -> Bool {
-  by_ack = any ack in inbox.acks { ack.sender == station and is_counted_by(id, ack) }
+pub spec fn has_acknowledged(call_sign: Name, id: Id, inbox: Inbox) -> Bool {
+  by_ack = any ack in inbox.acks { ack.sender == call_sign and is_counted_by(id, ack) }
   by_message = any message: Message {
-    inbox.has(message) and message.id.team == station and message.had_seen(id)
+    inbox.has(message) and message.id.team == call_sign and message.had_seen(id)
   }
 
-  (id.team == station or by_ack or by_message)
-    and not inbox.is_shared(station)
+  (id.team == call_sign or by_ack or by_message)
+    and not inbox.is_shared(call_sign)
     and not inbox.is_shared(id.team)
 }
 
@@ -58,68 +62,71 @@ fn add_call_signs(edit call_signs: Set<Name>, sender: Name, counters: [Id]) {
 // Returns what a station has acknowledged, given the messages and acks that it sent. That includes
 // all of its own messages, since it wrote them.
 fn acknowledged_by(
-  station: Name,
+  call_sign: Name,
   messages: [Message],
   acks: [Ack],
   shared_call_signs: Set<Name>,
 ) -> Counters {
   claim every id: Id {
     result.covers(id)
-      == (not shared_call_signs.has(station)
+      == (not shared_call_signs.has(call_sign)
         and not shared_call_signs.has(id.team)
-        and (id.team == station
+        and (id.team == call_sign
           or (any message in messages { message.had_seen(id) })
           or any ack in acks { is_counted_by(id, ack) }))
   }
 
-  if shared_call_signs.has(station) { return Counters() }
+  if shared_call_signs.has(call_sign) { return Counters() }
   var acknowledged = Counters.seen_by(messages, acks)
-  acknowledged.add_all_from(station)
+  acknowledged.add_all_from(call_sign)
   acknowledged.remove_all_from(shared_call_signs)
   acknowledged
 }
 
 // Returns each station, with what it has acknowledged.
-pub fn acknowledgements(log: Station, named: [Name]) -> Map<Name, Counters> {
-  claim every station: Name { result.has(station) == is_station(log, named, station) }
-  claim every station, acknowledged in result {
+pub fn acknowledgements(station: Station, named: [Name]) -> Map<Name, Counters> {
+  claim every call_sign: Name {
+    result.has(call_sign) == is_on_roster(station, named, call_sign)
+  }
+
+  claim every call_sign, acknowledged in result {
     every id: Id {
-      acknowledged.covers(id) == has_acknowledged(station, id, log.inbox)
+      acknowledged.covers(id) == has_acknowledged(call_sign, id, station.inbox)
     }
   }
 
-  messages = log.inbox.messages()
+  messages = station.inbox.messages()
   messages_by_sender = messages.group_by(message => message.id.team)
-  acks_by_sender = log.inbox.acks.group_by(ack => ack.sender)
-  shared_call_signs = log.inbox.shared_call_signs()
+  acks_by_sender = station.inbox.acks.group_by(ack => ack.sender)
+  shared_call_signs = station.inbox.shared_call_signs()
 
-  call_signs = call_signs_in(messages, log.inbox.acks).union(Set.of(named))
-  var by_station = Map<Name, Counters>()
-  for station in call_signs {
+  call_signs = call_signs_in(messages, station.inbox.acks).union(Set.of(named))
+  var roster = Map<Name, Counters>()
+  for call_sign in call_signs {
     invariant every done: Name {
-      by_station.has(done)
-        == (call_signs.has(done) and not _rest.has(done) and done != log.call_sign)
+      roster.has(done)
+        == (call_signs.has(done) and not _rest.has(done) and done != station.call_sign)
     }
 
-    invariant every done, acknowledged in by_station {
+    invariant every done, acknowledged in roster {
       every id: Id {
-        acknowledged.covers(id) == has_acknowledged(done, id, log.inbox)
+        acknowledged.covers(id) == has_acknowledged(done, id, station.inbox)
       }
     }
 
-    if station == log.call_sign { continue }
-    its_messages = messages_by_sender.get(station) else []
-    its_acks = acks_by_sender.get(station) else []
-    by_station[station] = acknowledged_by(station, its_messages, its_acks, shared_call_signs)
+    if call_sign == station.call_sign { continue }
+    its_messages = messages_by_sender.get(call_sign) else []
+    its_acks = acks_by_sender.get(call_sign) else []
+    roster[call_sign] = acknowledged_by(call_sign, its_messages, its_acks, shared_call_signs)
 
     prove every message: Message {
-      its_messages.has(message) == (log.inbox.has(message) and message.id.team == station)
+      its_messages.has(message) == (station.inbox.has(message) and message.id.team == call_sign)
     }
 
     prove every ack: Ack {
-      its_acks.has(ack) == (log.inbox.acks.has(ack) and ack.sender == station)
+      its_acks.has(ack) == (station.inbox.acks.has(ack) and ack.sender == call_sign)
     }
   }
 
-  by_station
+  roster
 }

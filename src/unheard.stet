@@ -6,7 +6,7 @@ import ./inbox { Inbox, same_messages_decode_alike }
 import ./message { Id, Message, Name }
 import ./message_index { Index }
 import ./request { Span, asks_for, gaps }
-import ./roster { acknowledgements, has_acknowledged, is_station }
+import ./roster { acknowledgements, has_acknowledged, is_on_roster }
 import ./station { Station }
 
 // The report is of a present hazard, and it stands or is held.
@@ -15,17 +15,17 @@ spec fn is_on_board(hazard: Report, inbox: Inbox) -> Bool {
     and (stands(hazard, inbox) or any message in inbox.held { says(message, hazard) })
 }
 
-spec fn is_listed(station: Name, hazard: Report, log: Station, named: [Name]) -> Bool {
-  is_station(log, named, station)
-    and is_on_board(hazard, log.inbox)
-    and not has_acknowledged(station, hazard.source, log.inbox)
+spec fn is_listed(call_sign: Name, hazard: Report, station: Station, named: [Name]) -> Bool {
+  is_on_roster(station, named, call_sign)
+    and is_on_board(hazard, station.inbox)
+    and not has_acknowledged(call_sign, hazard.source, station.inbox)
 }
 
-spec fn should_resend(station: Name, id: Id, log: Station, named: [Name]) -> Bool {
-  not has_acknowledged(station, id, log.inbox) and any message: Message, hazard: Report {
-    log.inbox.has(message)
+spec fn should_resend(call_sign: Name, id: Id, station: Station, named: [Name]) -> Bool {
+  not has_acknowledged(call_sign, id, station.inbox) and any message: Message, hazard: Report {
+    station.inbox.has(message)
       and says(message, hazard)
-      and is_listed(station, hazard, log, named)
+      and is_listed(call_sign, hazard, station, named)
       and (id == message.id or message.had_seen(id))
   }
 }
@@ -73,29 +73,29 @@ fn with_context(missed: [Message], acknowledged: Counters) -> List<Span> {
 
 // The stations that are listed for each hazard, and what to resend to each of them. Neither map has
 // an empty entry.
-pub data Unheard { stations: Map<Report, List<Name>>, resends: Map<Name, List<Span>> }
+pub data Unheard { call_signs: Map<Report, List<Name>>, resends: Map<Name, List<Span>> }
 
-pub spec fn Unheard.lists(self, station: Name, hazard: Report) -> Bool {
-  @stations.get(hazard) is some(stations) and stations.has(station)
+pub spec fn Unheard.lists(self, call_sign: Name, hazard: Report) -> Bool {
+  @call_signs.get(hazard) is some(listed) and listed.has(call_sign)
 }
 
-pub spec fn Unheard.advises(self, station: Name, id: Id) -> Bool {
-  @resends.get(station) is some(spans) and asks_for(spans, id)
+pub spec fn Unheard.advises(self, call_sign: Name, id: Id) -> Bool {
+  @resends.get(call_sign) is some(spans) and asks_for(spans, id)
 }
 
 // `named` adds stations that the log may never have heard of.
-pub fn Unheard.of(log: Station, named: [Name]) -> Unheard {
-  claim every station: Name, hazard: Report {
-    result.lists(station, hazard) == is_listed(station, hazard, log, named)
+pub fn Unheard.of(station: Station, named: [Name]) -> Unheard {
+  claim every call_sign: Name, hazard: Report {
+    result.lists(call_sign, hazard) == is_listed(call_sign, hazard, station, named)
   }
 
-  claim every station: Name, id: Id {
-    result.advises(station, id) == should_resend(station, id, log, named)
+  claim every call_sign: Name, id: Id {
+    result.advises(call_sign, id) == should_resend(call_sign, id, station, named)
   }
 
-  hazards = hazards_on_board(log.inbox)
-  reporting = messages_reporting(hazards, log.inbox)
-  Unheard.among(acknowledgements(log, named), reporting, hazards)
+  hazards = hazards_on_board(station.inbox)
+  reporting = messages_reporting(hazards, station.inbox)
+  Unheard.among(acknowledgements(station, named), reporting, hazards)
 }
 
 fn reported_in(messages: [Message], hazards: Set<Report>) -> List<Report> {
@@ -137,38 +137,38 @@ spec fn needs(acknowledged: Counters, reporting: Index, id: Id) -> Bool {
   }
 }
 
-// `stations` has what each has acknowledged, and `reporting` the messages that report the hazards.
-fn Unheard.among(stations: Map<Name, Counters>, reporting: Index, hazards: Set<Report>) -> Unheard {
-  claim every station: Name, hazard: Report {
-    result.lists(station, hazard)
+// `roster` has what each station has acknowledged, and `reporting` has the hazards' messages.
+fn Unheard.among(roster: Map<Name, Counters>, reporting: Index, hazards: Set<Report>) -> Unheard {
+  claim every call_sign: Name, hazard: Report {
+    result.lists(call_sign, hazard)
       == (hazards.has(hazard)
-        and stations.get(station) is some(acknowledged)
+        and roster.get(call_sign) is some(acknowledged)
         and misses(acknowledged, reporting, hazard))
   }
 
-  claim every station: Name, id: Id {
-    result.advises(station, id)
-      == (stations.get(station) is some(acknowledged) and needs(acknowledged, reporting, id))
+  claim every call_sign: Name, id: Id {
+    result.advises(call_sign, id)
+      == (roster.get(call_sign) is some(acknowledged) and needs(acknowledged, reporting, id))
   }
 
-  var unheard = Unheard { stations: Map(), resends: Map() }
-  for station, acknowledged in stations {
+  var unheard = Unheard { call_signs: Map(), resends: Map() }
+  for call_sign, acknowledged in roster {
     invariant every done: Name, hazard: Report {
       unheard.lists(done, hazard)
         == (not _rest.has(done)
           and hazards.has(hazard)
-          and stations.get(done) is some(acknowledged)
+          and roster.get(done) is some(acknowledged)
           and misses(acknowledged, reporting, hazard))
     }
 
     invariant every done: Name, id: Id {
       unheard.advises(done, id)
         == (not _rest.has(done)
-          and stations.get(done) is some(acknowledged)
+          and roster.get(done) is some(acknowledged)
           and needs(acknowledged, reporting, id))
     }
 
-    unheard.add(station, acknowledged, reporting, hazards)
+    unheard.add(call_sign, acknowledged, reporting, hazards)
   }
 
   unheard
@@ -176,61 +176,61 @@ fn Unheard.among(stations: Map<Name, Counters>, reporting: Index, hazards: Set<R
 
 fn Unheard.add(
   edit self,
-  station: Name,
+  call_sign: Name,
   acknowledged: Counters,
   reporting: Index,
   hazards: Set<Report>,
 ) {
-  proved require every id: Id { not @advises(station, id) }
+  proved require every id: Id { not @advises(call_sign, id) }
   claim every other: Name, hazard: Report {
     @lists(other, hazard)
       == ((old self).lists(other, hazard)
-        or (other == station and hazards.has(hazard) and misses(acknowledged, reporting, hazard)))
+        or (other == call_sign and hazards.has(hazard) and misses(acknowledged, reporting, hazard)))
   }
 
   claim every other: Name, id: Id {
     @advises(other, id)
       == ((old self).advises(other, id)
-        or (other == station and needs(acknowledged, reporting, id)))
+        or (other == call_sign and needs(acknowledged, reporting, id)))
   }
 
   missed = reporting.beyond(acknowledged)
   if missed.is_empty() { return }
-  @list(station, reported_in(missed, hazards))
-  @resends[station] = with_context(missed, acknowledged)
+  @list(call_sign, reported_in(missed, hazards))
+  @resends[call_sign] = with_context(missed, acknowledged)
 }
 
-fn Unheard.list(edit self, station: Name, hazards: [Report]) {
+fn Unheard.list(edit self, call_sign: Name, hazards: [Report]) {
   claim every other: Name, hazard: Report {
     @lists(other, hazard)
-      == ((old self).lists(other, hazard) or (other == station and hazards.has(hazard)))
+      == ((old self).lists(other, hazard) or (other == call_sign and hazards.has(hazard)))
   }
 
   for at, hazard in hazards {
     invariant every other: Name, report: Report {
       @lists(other, report)
-        == ((old self).lists(other, report) or (other == station and hazards[..at].has(report)))
+        == ((old self).lists(other, report) or (other == call_sign and hazards[..at].has(report)))
     }
 
-    @stations.get_or_insert(hazard, []).push(station)
+    @call_signs.get_or_insert(hazard, []).push(call_sign)
   }
 }
 
 // Whatever others say, a station that has sent nothing is listed for every hazard on the board.
 pub proof fn silence_acknowledges_nothing(
-  log: Station,
+  station: Station,
   named: [Name],
-  station: Name,
+  call_sign: Name,
   hazard: Report,
 ) {
-  require named.has(station), station != log.call_sign, is_on_board(hazard, log.inbox)
+  require named.has(call_sign), call_sign != station.call_sign, is_on_board(hazard, station.inbox)
   require every message: Message {
-    if log.inbox.has(message) { message.id.team != station }
+    if station.inbox.has(message) { message.id.team != call_sign }
   }
 
-  require every ack in log.inbox.acks { ack.sender != station }
-  claim if Unheard.of(log, named) returns unheard {
-    unheard.lists(station, hazard) and unheard.advises(station, hazard.source)
+  require every ack in station.inbox.acks { ack.sender != call_sign }
+  claim if Unheard.of(station, named) returns unheard {
+    unheard.lists(call_sign, hazard) and unheard.advises(call_sign, hazard.source)
   }
 }
 
@@ -239,12 +239,12 @@ pub proof fn same_traffic_is_unheard_alike(a: Station, b: Station, named: [Name]
   require a.call_sign == b.call_sign
   require every message: Message { a.inbox.has(message) == b.inbox.has(message) }
   require every ack: Ack { a.inbox.acks.has(ack) == b.inbox.acks.has(ack) }
-  claim every station: Name, hazard: Report {
-    is_listed(station, hazard, a, named) == is_listed(station, hazard, b, named)
+  claim every call_sign: Name, hazard: Report {
+    is_listed(call_sign, hazard, a, named) == is_listed(call_sign, hazard, b, named)
   }
 
-  claim every station: Name, id: Id {
-    should_resend(station, id, a, named) == should_resend(station, id, b, named)
+  claim every call_sign: Name, id: Id {
+    should_resend(call_sign, id, a, named) == should_resend(call_sign, id, b, named)
   }
 
   same_messages_decode_alike(a.inbox, b.inbox)
