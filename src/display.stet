@@ -145,21 +145,33 @@ spec fn reports_hazard(message: Message, hazard: Report) -> Bool {
   says(message, hazard) and hazard.change is :hazard(_, :present)
 }
 
-fn hazard_line(hazard: Report) -> Text { "{describe(hazard)}: AWAITING CONTEXT" }
+// Why a hazard is shown by itself, without the rest of its message's news.
+pub table Caveat | words: Str {
+  held           | "AWAITING CONTEXT"
+  unsaved        | "MAY NOT BE SAVED"
+  unshown        | "SAVED BUT NOT SHOWN"
+}
 
-fn held_notice(inbox: Inbox, message: Message) -> List<Text> {
-  claim every hazard: Report {
-    if reports_hazard(message, hazard) { result.has(hazard_line(hazard)) }
+fn hazard_line(hazard: Report, caveat: Caveat) -> Text { "{describe(hazard)}: {caveat.words}" }
+
+pub fn hazard_lines(messages: [Message], caveat: Caveat) -> List<Text> {
+  claim every message: Message, hazard: Report {
+    if messages.has(message) and reports_hazard(message, hazard) {
+      result.has(hazard_line(hazard, caveat))
+    }
   }
 
-  ["{message.id} {message.site} held: {waits_for(inbox, message)}"]
-    + hazards_in([message]).map(hazard => hazard_line(hazard))
+  hazards_in(messages).map(hazard => hazard_line(hazard, caveat))
+}
+
+fn held_notice(inbox: Inbox, message: Message) -> List<Text> {
+  ["{message.id} {message.site} held: {waits_for(inbox, message)}"] + hazard_lines([message], :held)
 }
 
 fn held_notices(inbox: Inbox, fresh: [Message]) -> List<Text> {
   claim every message: Message, hazard: Report {
     if fresh.has(message) and inbox.held.has(message) and reports_hazard(message, hazard) {
-      result.has(hazard_line(hazard))
+      result.has(hazard_line(hazard, :held))
     }
   }
 
@@ -186,28 +198,11 @@ pub fn news(inbox: Inbox, receipt: Receipt) -> List<Text> {
   lines
 }
 
-fn unsaved_line(hazard: Report) -> Text { "{describe(hazard)}: MAY NOT BE SAVED" }
-
-// These messages couldn't be added to the log, so they show what held ones would.
-pub fn unsaved_hazards(messages: [Message]) -> List<Text> {
-  claim every message: Message, hazard: Report {
-    if messages.has(message) and reports_hazard(message, hazard) {
-      result.has(unsaved_line(hazard))
-    }
-  }
-
-  hazards_in(messages).map(hazard => unsaved_line(hazard))
-}
-
-fn unshown_line(hazard: Report) -> Text { "{describe(hazard)}: SAVED BUT NOT SHOWN" }
-
 // These messages have just been added to the log, but their news couldn't be printed.
 pub fn lost_news(saved: [Message]) -> List<Text> {
-  claim every message: Message, hazard: Report {
-    if saved.has(message) and reports_hazard(message, hazard) { result.has(unshown_line(hazard)) }
-  }
+  claim hazard_lines(saved, :unshown).is_prefix_of(result)
 
-  var lines = hazards_in(saved).map(hazard => unshown_line(hazard))
+  var lines = hazard_lines(saved, :unshown)
   if not saved.is_empty() { lines.push("the messages are saved, and board shows them") }
   lines
 }

@@ -36,7 +36,7 @@ fn wait_for_log(attempt: Attempt, previous_save: Duration) -> Duration {
 spec fn is_short(wait: Duration) -> Bool { wait <= 1s }
 
 fn show_unsaved_hazards(messages: [Message]) {
-  print_error_lines(display.unsaved_hazards(messages))
+  print_error_lines(display.hazard_lines(messages, :unsaved))
 }
 
 // Saves what was heard. While the log is busy, it adds all that arrives to `heard`, and shows the
