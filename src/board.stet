@@ -190,16 +190,6 @@ pub proof fn arrival_order_is_ignored(a: Inbox, b: Inbox, report: Report) {
   prove a.is_shared(report.source.team) == b.is_shared(report.source.team)
 }
 
-// A hazard that has arrived is on show, unless someone who had seen it has reported on it since.
-pub proof fn no_hazard_is_hidden(inbox: Inbox, message: Message, name: Name) {
-  require inbox.has(message), message.changes.has(:hazard(name, :present))
-
-  spec hazard = Report { source: message.id, site: message.site, change: :hazard(name, :present) }
-  claim Board.of(inbox).shows(hazard)
-    or hazards_in(inbox.held).has(hazard)
-    or any later in inbox.decoded.messages { follows_up(later, hazard) }
-}
-
 // Once a report of a site is decoded, that site never leaves the board.
 pub proof fn no_site_is_lost(inbox: Inbox, report: Report) {
   claim if any message in inbox.decoded.messages { says(message, report) } {

@@ -137,18 +137,14 @@ pub fn disputes(rows: [Row]) -> Map<Topic, List<Side>> {
   rows.filter(row => row.mark == :disputed).map(row => row.side).group_by(side => side.topic())
 }
 
-// A hazard that has arrived has a row, unless someone who had seen it has reported on it since.
+// A hazard that has arrived, whoever wrote it, has a row on the whole board and on its site's,
+// unless someone who had seen it has reported on it since.
 pub proof fn every_hazard_has_a_row(inbox: Inbox, message: Message, hazard: Report) {
   require inbox.has(message), says(message, hazard), hazard.change is :hazard(_, :present)
-  claim (any row in all_rows(inbox) { row.side.lists(hazard) })
-    or any later in inbox.decoded.messages { follows_up(later, hazard) }
-}
 
-// The same goes for the board of the hazard's own site.
-pub proof fn every_hazard_has_a_row_at_its_site(inbox: Inbox, message: Message, hazard: Report) {
-  require inbox.has(message), says(message, hazard), hazard.change is :hazard(_, :present)
-  claim (any row in rows_at(inbox, message.site) { row.side.lists(hazard) })
-    or any later in inbox.decoded.messages { follows_up(later, hazard) }
+  spec is_followed_up = any later in inbox.decoded.messages { follows_up(later, hazard) }
+  claim is_followed_up or any row in all_rows(inbox) { row.side.lists(hazard) }
+  claim is_followed_up or any row in rows_at(inbox, message.site) { row.side.lists(hazard) }
 }
 
 pub proof fn no_dispute_is_of_another_site(inbox: Inbox, site: Name) {

@@ -122,23 +122,6 @@ pub fn Station.compose(self, site: Name, findings: [Change]) -> Message? {
     not is_among(message.id, @inbox.decoded.messages) and not is_among(message.id, @inbox.held)
   }
 
-  // Every danger that's found is in the message, whatever the station already has.
-  claim if succeeds {
-    every change in findings {
-      if is_danger(change) { result is some(message) and message.changes.has(change) }
-    }
-  }
-
-  // A finding is left out only if the board already shows it.
-  claim if succeeds {
-    every change in findings {
-      (result is some(message) and message.site == site and message.changes.has(change))
-        or any report: Report {
-          report.site == site and report.change == change and stands(report, @inbox)
-        }
-    }
-  }
-
   // It has each danger and each other finding that's a change, and nothing else. If there's none,
   // there's no message.
   claim if succeeds {
@@ -172,26 +155,9 @@ pub fn Station.compose(self, site: Name, findings: [Change]) -> Message? {
   Message(id, site, changes, @inbox.decoded.counters(@call_sign))
 }
 
-// A hazard that a team finds has a row, under its new message, on every board that has that
-// message, unless someone who had seen that very message has reported on the hazard since.
-pub proof fn found_hazards_stay(
-  author: Station,
-  findings: [Change],
-  hazard: Report,
-  reader: Inbox,
-) {
-  require sets_each_field_once(findings)
-  require findings.has(hazard.change), hazard.change is :hazard(_, :present)
-  require not author.inbox.is_shared(author.call_sign), not author.is_behind_itself()
-  claim author.compose(hazard.site, findings) is some(message)
-    and if message.id == hazard.source and reader.has(message) {
-      (any row in all_rows(reader) { row.side.lists(hazard) })
-        or any later in reader.decoded.messages { follows_up(later, hazard) }
-    }
-}
-
-// Any danger that a team finds has a row, under its new message, on every board that has decoded
-// that message, unless someone who had seen that very message has reported on its field since.
+// From the team that finds a danger to any other board: the danger is sent, and has a row under its
+// new message, unless someone who had seen that very message has reported on its field since.
+// Access has its row once the message is decoded, and a hazard even while it's held.
 pub proof fn found_dangers_stay(
   author: Station,
   findings: [Change],
@@ -201,11 +167,14 @@ pub proof fn found_dangers_stay(
   require sets_each_field_once(findings)
   require findings.has(danger.change), is_danger(danger.change)
   require not author.inbox.is_shared(author.call_sign), not author.is_behind_itself()
+
+  spec is_hazard = danger.change is :hazard(_, :present)
   claim author.compose(danger.site, findings) is some(message)
-    and if message.id == danger.source and reader.decoded.messages.has(message) {
-      (any row in all_rows(reader) { row.side.lists(danger) })
-        or any later in reader.decoded.messages { follows_up(later, danger) }
-    }
+    and if message.id == danger.source
+        and (reader.decoded.messages.has(message) or (is_hazard and reader.held.has(message))) {
+          (any row in all_rows(reader) { row.side.lists(danger) })
+            or any later in reader.decoded.messages { follows_up(later, danger) }
+        }
 }
 
 // Whoever has a station's ack and nothing to request has every message that it had decoded.
