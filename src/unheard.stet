@@ -157,15 +157,15 @@ fn Unheard.among(roster: Map<Name, Counters>, reporting: Index, hazards: Set<Rep
       unheard.lists(done, hazard)
         == (not _rest.has(done)
           and hazards.has(hazard)
-          and roster.get(done) is some(acknowledged)
-          and misses(acknowledged, reporting, hazard))
+          and roster.get(done) is some(counters)
+          and misses(counters, reporting, hazard))
     }
 
     invariant every done: Name, id: Id {
       unheard.advises(done, id)
         == (not _rest.has(done)
-          and roster.get(done) is some(acknowledged)
-          and needs(acknowledged, reporting, id))
+          and roster.get(done) is some(counters)
+          and needs(counters, reporting, id))
     }
 
     unheard.add(call_sign, acknowledged, reporting, hazards)
