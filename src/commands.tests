@@ -1,13 +1,14 @@
 // Runs an exercise by commands, and checks what each prints and saves against the model. So every
 // step depends on what the logs have kept.
 import random
-import server/scenarios { CommandResult, read_file, run_command, start_command }
+import server/scenarios { CommandResult, read_file, run_command }
 import ./model { Finding, Sent, SentAck, Site, View, random_findings }
 import ./model_text {
   ack_body, board_text, expect_news, lost_news, message_body, nothing_to_send, request_lines,
   site_board_text, unheard_text,
 }
 import ./samples
+import ./scenes { run_with_lost_output }
 
 // Each log is named after its team.
 const teams: List<Text> = ["A", "B", "C"]
@@ -85,13 +86,10 @@ fn Exercise.receive(edit self, team: Str, batch: [Int], acks: [SentAck] = []) {
 }
 
 fn Exercise.receive_unseen(edit self, team: Str, batch: [Int]) {
-  process = start_command("receive {team}", piped_input: @transcript(team, batch))
-  process.close_output()
-  expect process.wait_for_exit(1m) == 3
-
+  stderr = run_with_lost_output("receive {team}", @transcript(team, batch))
   saved = Set.of(batch).difference(@logs[team].arrived).keys()
   _ = @save(team, batch)
-  expect process.stderr() == lost_news(@view(team), saved)
+  expect stderr == lost_news(@view(team), saved)
 }
 
 // One team asks for what it needs, and another answers with what it has.

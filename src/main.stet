@@ -213,7 +213,7 @@ table explain(refusal: Refusal) -> Str {
   :own_messages_missing => "this log lacks some of its own earlier messages. Request and receive them, or take a new call sign"
 }
 
-fn main() -> u8 {
+pub fn main() -> u8 {
   command = cli.read<Command>("sitrep", reject_repeats: true) catch e { return cli.report(e) }
   run(command) catch e {
     match e {

@@ -1,70 +1,17 @@
 // These tests run the real main on a simulated machine.
 import sim
-import tasks
 import server/scenarios {
   CommandResult, becomes_true, check_all_or_nothing, check_concurrent, read_file, run_command,
   start_command, write_file,
 }
 import ./commands { check_exercise }
 import ./drafts { MessageDraft }
-import ./samples { line }
+import ./samples { line, lines }
+import ./scenes {
+  close_and_expect_success, printed_by, receive_into_busy_log, refused, run_with_lost_output,
+  start_stuck_command, with_logs,
+}
 import ./transcripts
-
-// Standard input that fails where it would have closed, as a serial link does when it drops.
-type BadLink {}
-
-BadLink is Stdin {
-  forward read, open_file, stat_file
-
-  fn read_into(self, edit into: [u8]) -> Stdin.read_into {
-    match Stdin.read_into(edit into) {
-      :closed => :failed(:other)
-      outcome => outcome
-    }
-  }
-}
-
-fn keep_log_busy(log: Path) -> u8 {
-  _ = log_file.add(log, forever, _ => {
-    _ = tasks.sleep(forever)
-    Traffic {}
-  }) catch _ {
-    return 1
-  }
-
-  0
-}
-
-// `bad-link` is main with a BadLink, and `stuck` has HQ's log until it's killed.
-fn other_program(name: Str) -> u8 {
-  match name {
-    "bad-link" => with Stdin = BadLink {} { main() }
-    "stuck" => keep_log_busy("hq")
-    else => scenarios.no_other_programs(name)
-  }
-}
-
-// Runs a test's commands on a machine that has the empty logs `a`, `b` and `hq`, and a transcript.
-fn with_logs(scene: fn()) {
-  scenarios.run(
-    main,
-    autostart: false,
-    files: [
-      ("a", "# sitrep log of A\n"),
-      ("b", "# sitrep log of B\n"),
-      ("hq", "# sitrep log of HQ\n"),
-      ("radio", lines(["B:1 MILL +GAS", "B:3 MILL +FIRE", "ACK C SEEN B:4"])),
-    ],
-    other_programs: other_program,
-    scene,
-  )
-}
-
-fn lines(bodies: [Text]) -> Text { bodies.map(body => "{line(body)}\n").join("") }
-
-fn refused(exit_code: u8, message: Str) -> CommandResult {
-  CommandResult { exit_code, stderr: "sitrep: {message}\n" }
-}
 
 test "init starts a log, and never replaces one" with scenarios {
   with_logs(() => {
@@ -283,9 +230,7 @@ test "a log that an editor saved with CR LF and no last line break still works" 
 
 test "a message whose output was lost keeps its number" with scenarios {
   with_logs(() => {
-    process = start_command("write a mill --hazard gas")
-    process.close_output()
-    expect process.wait_for_exit(1m) == 3
+    _ = run_with_lost_output("write a mill --hazard gas")
     expect run_command("write a mill --hazard fire").stdout == lines(["A:2 MILL +FIRE"])
     expect run_command("resend a a:1").stdout == lines(["A:1 MILL +GAS"])
   })
@@ -293,20 +238,16 @@ test "a message whose output was lost keeps its number" with scenarios {
 
 test "a write whose output was lost says what to resend, and so does its retry" with scenarios {
   with_logs(() => {
-    process = start_command("write a mill --access open")
-    process.close_output()
-    expect process.wait_for_exit(1m) == 3
+    stderr = run_with_lost_output("write a mill --access open")
     expect run_command("write a mill --access open").stderr.contains("resend A:1\n")
-    expect process.stderr().contains("resend A:1\n")
+    expect stderr.contains("resend A:1\n")
   })
 }
 
 test "the retry of a lost write sends its dangers, which gets the rest requested" with scenarios {
   with_logs(() => {
-    process = start_command("write a mill --access blocked --hazard gas --search suspended")
-    process.close_output()
-    expect process.wait_for_exit(1m) == 3
-    expect process.stderr().contains("resend A:1\n")
+    stderr = run_with_lost_output("write a mill --access blocked --hazard gas --search suspended")
+    expect stderr.contains("resend A:1\n")
 
     retry = run_command("write a mill --access blocked --hazard gas --search suspended")
     expect retry == CommandResult { stdout: lines(["A:2 MILL A=BLOCKED +GAS"]) }
@@ -602,10 +543,8 @@ test "an ack isn't resent, and doesn't raise its receiver's counters" with scena
 
 test "an ack whose line was lost is saved, and isn't said to be on the board" with scenarios {
   with_logs(() => {
-    process = start_command("receive hq", piped_input: lines(["ACK A"]))
-    process.close_output()
-    expect process.wait_for_exit(1m) == 3
-    expect process.stderr().starts_with("sitrep: output was lost")
+    stderr = run_with_lost_output("receive hq", lines(["ACK A"]))
+    expect stderr.starts_with("sitrep: output was lost")
     expect read_file("hq") == "# sitrep log of HQ\n{lines(["ACK A"])}"
   })
 }
@@ -633,12 +572,6 @@ test "unheard says who hasn't acknowledged a hazard, and what to resend" with sc
     expect run_command("unheard a delta b:1")
       == refused(2, "\"b:1\" isn't a name: use letters A to Z, digits and hyphens, as in mill-2")
   })
-}
-
-fn printed_by(command: Str, input: Str = "") -> Text {
-  outcome = run_command(command, input)
-  expect outcome.exit_code == 0 and outcome.stderr == ""
-  outcome.stdout
 }
 
 test "a site's board has just the site with that whole name, in any case" with scenarios {
@@ -793,8 +726,7 @@ test "on a live feed, a hazard is shown at once, and other commands can use the 
     expect run_command("write hq mill --access blocked").stdout == lines(["HQ:1 MILL A=BLOCKED"])
 
     feed.type_text("{rest}\n")
-    feed.close_input()
-    expect feed.wait_for_exit(1s) == 0
+    close_and_expect_success(feed)
     expect feed.stdout().contains("A:1 MILL access open: DISAGREES with blocked (HQ:1)\n")
   })
 }
@@ -808,8 +740,7 @@ test "a live line that ends with CR alone is shown and saved as it arrives" with
     expect becomes_true(1s, () => feed.stdout().ends_with("ALPHA:2 MILL hazard GAS present: new\n"))
     expect read_file("hq")
       == "# sitrep log of HQ\nALPHA:1 MILL +FIRE *2E94\nALPHA:2 MILL +GAS *862E\n"
-    feed.close_input()
-    expect feed.wait_for_exit(1s) == 0
+    close_and_expect_success(feed)
   })
 }
 
@@ -877,8 +808,7 @@ test "a feed that never pauses doesn't keep a hazard waiting" with scenarios {
     }
 
     expect feed.stdout().contains("A:2 MILL hazard GAS present: AWAITING CONTEXT")
-    feed.close_input()
-    expect feed.wait_for_exit(1s) == 0
+    close_and_expect_success(feed)
   })
 }
 
@@ -897,10 +827,8 @@ test "a hazard is shown even if the log can't save it" with scenarios {
 test "a saved hazard is shown even if the output is lost, and is then a repeat" with scenarios {
   with_logs(() => {
     heard = "ALPHA:1 MILL +GAS *FED4\n"
-    process = start_command("receive hq", piped_input: heard)
-    process.close_output()
-    expect process.wait_for_exit(1m) == 3
-    expect process.stderr().starts_with(
+    stderr = run_with_lost_output("receive hq", heard)
+    expect stderr.starts_with(
       "sitrep: ALPHA:1 MILL hazard GAS present: SAVED BUT NOT SHOWN\n"
         + "sitrep: the messages are saved, and board shows them\n"
         + "sitrep: output was lost"
@@ -953,9 +881,7 @@ test "a hazard is shown while another command is stuck, and saved afterward" wit
 
 test "a live feed's later hazard is shown while the log is still busy" with scenarios {
   with_logs(() => {
-    stuck = start_command("", program: "stuck")
-    scenarios.wait(1s)
-    feed = start_command("receive hq")
+    (stuck, feed) = receive_into_busy_log()
     feed.type_text("ALPHA:1 MILL +FIRE *2E94\n")
     scenarios.wait(3s)
     feed.type_text("ALPHA:2 MILL +GAS *862E\n")
@@ -972,8 +898,7 @@ test "a live feed's later hazard is shown while the log is still busy" with scen
       == "ALPHA:1 MILL hazard FIRE present: new\nALPHA:2 MILL hazard GAS present: new\n"
     expect read_file("hq")
       == "# sitrep log of HQ\nALPHA:1 MILL +FIRE *2E94\nALPHA:2 MILL +GAS *862E\n"
-    feed.close_input()
-    expect feed.wait_for_exit(1s) == 0
+    close_and_expect_success(feed)
   })
 }
 
@@ -987,9 +912,7 @@ test "however the log is kept busy, each hazard is soon shown, and all is saved 
 
 test "two busy spells in a row don't keep a hazard waiting twice as long" with scenarios {
   with_logs(() => {
-    first = start_command("", program: "stuck")
-    scenarios.wait(1s)
-    feed = start_command("receive hq")
+    (first, feed) = receive_into_busy_log()
     feed.type_text(lines(["A:1 MILL A=OPEN"]))
     scenarios.wait(200ms)
     feed.type_text(lines(["A:2 MILL +GAS"]))
@@ -1001,20 +924,17 @@ test "two busy spells in a row don't keep a hazard waiting twice as long" with s
 
     expect feed.stdout() == "A:1 MILL access open: new\n"
 
-    second = start_command("", program: "stuck")
+    second = start_stuck_command()
     scenarios.wait(500ms)
     expect feed.stderr() == "sitrep: A:2 MILL hazard GAS present: MAY NOT BE SAVED\n"
     second.signal(:kill)
-    feed.close_input()
-    expect feed.wait_for_exit(1s) == 0
+    close_and_expect_success(feed)
   })
 }
 
 test "a long wait for the log is mentioned once, even if the feed is open" with scenarios {
   with_logs(() => {
-    stuck = start_command("", program: "stuck")
-    scenarios.wait(1s)
-    feed = start_command("receive hq")
+    (stuck, feed) = receive_into_busy_log()
     feed.type_text(lines(["A:1 MILL A=OPEN"]))
     scenarios.wait(10s)
     expect feed.stderr() == ""
@@ -1023,17 +943,14 @@ test "a long wait for the log is mentioned once, even if the feed is open" with 
     expect feed.stderr() == "waiting for the lock on hq: end the run that has it\n"
 
     stuck.signal(:kill)
-    feed.close_input()
-    expect feed.wait_for_exit(1s) == 0
+    close_and_expect_success(feed)
     expect feed.stdout() == "ignored 1 repeat\nA:1 MILL access open: new\n"
   })
 }
 
 test "a live feed that has waited for the log stops if it then can't save" with scenarios {
   with_logs(() => {
-    stuck = start_command("", program: "stuck")
-    scenarios.wait(1s)
-    feed = start_command("receive hq")
+    (stuck, feed) = receive_into_busy_log()
     feed.type_text(lines(["A:1 MILL A=OPEN"]))
     scenarios.wait(2s)
     feed.type_text(lines(["A:2 MILL +GAS"]))

@@ -8,6 +8,8 @@ import ./wire
 // Adds the right check to a message's words.
 pub fn line(body: Str) -> Text { "{body} {wire.check_of(body)}" }
 
+pub fn lines(bodies: [Text]) -> Text { bodies.map(body => "{line(body)}\n").join("") }
+
 fn parsed(body: Str) -> Transmission {
   wire.parse(line(body)) catch _ { panic("a bad sample") }
 }

@@ -5,6 +5,7 @@ import server/scenarios {
   CommandResult, HostProcess, read_file, run_command, start_command, write_file,
 }
 import ./samples
+import ./scenes { start_stuck_command }
 
 type Fate = saved(news: Text) | left_out(reason: Text) | passed_over
 
@@ -13,7 +14,7 @@ data Line { text: Text, fate: Fate, whole_at: Int }
 
 data Transcript { text: Text, lines: List<Line> = [] }
 
-// How a live feed ends. The scene has to have these programs.
+// How a live feed ends. `with_logs` provides these programs.
 pub table End | program: Str | error: Str {
   closed      | "main"       | ""
   dropped     | "bad-link"   | "sitrep: standard input: the system reported an error\n"
@@ -146,7 +147,7 @@ pub fn check_busy_log(seed: u64, end: End) {
   var rng = random.new(seed), sent = 0
   transcript = random_transcript(edit rng)
   feed = start_command("receive hq", program: end.program)
-  var stuck = start_command("", program: "stuck")
+  var stuck = start_stuck_command()
   while sent < transcript.text.size {
     cut = transcript.random_cut(edit rng, sent)
     feed.type_bytes(transcript.text.bytes[sent..cut])
@@ -156,7 +157,7 @@ pub fn check_busy_log(seed: u64, end: End) {
     if rng.below(4) == 0 {
       stuck.signal(:kill)
       scenarios.wait(Duration.from_ms(rng.below(250)))
-      stuck = start_command("", program: "stuck")
+      stuck = start_stuck_command()
     }
 
     if rng.below(3) == 0 { continue }
