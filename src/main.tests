@@ -70,16 +70,21 @@ test "a new station holds, requests, resends and releases messages, and then wri
   })
 }
 
+fn nothing_to_send(site: Str, request: Str) -> CommandResult {
+  refused(
+    0,
+    "nothing to send, since the board already shows that for {site}. "
+      + "If it wasn't heard, resend {request}",
+  )
+}
+
 test "write numbers its messages, and sends only what has changed" with scenarios {
   with_logs(() => {
     expect run_command("write a mill --access open --hazard gas --hazard fire")
       == CommandResult { stdout: lines(["A:1 MILL A=OPEN +FIRE +GAS"]) }
     expect run_command("write a Mill --access open --clear gas --search underway")
       == CommandResult { stdout: lines(["A:2 MILL -GAS S=UNDERWAY"]) }
-    expect run_command("write a mill --access open") == refused(
-      0,
-      "nothing to send, since the board already shows that for MILL. If it wasn't heard, resend A:1",
-    )
+    expect run_command("write a mill --access open") == nothing_to_send("MILL", "A:1")
     expect run_command("board a").stdout.contains("  MILL  hazard GAS   cleared   A:2\n")
   })
 }
@@ -130,40 +135,19 @@ test "blocked access that's found again disputes an open that was on its way" wi
   })
 }
 
-test "write repeats limited access, but not open access, a search or an all-clear" with scenarios {
+test "write repeats a hazard and blocked or limited access, and nothing else" with scenarios {
   with_logs(() => {
-    write_file(
-      "a",
-      """
-        # sitrep log of ALPHA
-        ALPHA:1 MILL A=LIMITED -FIRE S=UNDERWAY *DC5F
-        ALPHA:2 BARN A=OPEN -GAS S=SUSPENDED *3557
-        """,
-    )
-    expect run_command("write a mill --access limited --clear fire --search underway")
-      == CommandResult { stdout: "ALPHA:3 MILL A=LIMITED *47AA\n" }
-    expect run_command("write a barn --access open --clear gas --search suspended") == refused(
-      0,
-      "nothing to send, since the board already shows that for BARN. "
-        + "If it wasn't heard, resend ALPHA:2",
-    )
-  })
-}
-
-test "write repeats a team's own hazard and blocked access, but not its all-clear" with scenarios {
-  with_logs(() => {
-    write_file("a", "# sitrep log of ALPHA\nALPHA:1 MILL A=BLOCKED -FIRE +GAS *24C0\n")
-    expect run_command("write a mill --access blocked --clear fire --hazard gas")
-      == CommandResult { stdout: "ALPHA:2 MILL A=BLOCKED +GAS *80D8\n" }
-    expect run_command("write a mill --access blocked --clear fire")
-      == CommandResult { stdout: "ALPHA:3 MILL A=BLOCKED *7559\n" }
-    expect run_command("write a mill --clear fire") == refused(
-      0,
-      "nothing to send, since the board already shows that for MILL. "
-        + "If it wasn't heard, resend ALPHA:1",
-    )
-    expect run_command("write a mill --hazard gas")
-      == CommandResult { stdout: "ALPHA:4 MILL +GAS *77DA\n" }
+    access = each("BLOCKED", "LIMITED")
+    sent = lines(["A:1 MILL A={access} -FIRE +GAS S=UNDERWAY", "A:2 BARN A=OPEN -GAS S=SUSPENDED"])
+    write_file("a", "# sitrep log of A\n{sent}")
+    expect printed_by("write a mill --access {access.lower_ascii()} --clear fire --hazard gas")
+      == lines(["A:3 MILL A={access} +GAS"])
+    expect printed_by("write a mill --access {access.lower_ascii()} --clear fire --search underway")
+      == lines(["A:4 MILL A={access}"])
+    expect run_command("write a mill --clear fire") == nothing_to_send("MILL", "A:1")
+    expect run_command("write a barn --access open --clear gas --search suspended")
+      == nothing_to_send("BARN", "A:2")
+    expect printed_by("write a mill --hazard gas") == lines(["A:5 MILL +GAS"])
   })
 }
 

@@ -29,20 +29,12 @@ test "a huge counter makes a short request" {
   expect request_after(["B:1 X +GAS SEEN A:{top}", "A:{top} X +GAS"]) == "NEED A:1-{top - 1}"
 }
 
-test "a request reads back" (runs: List<(Bool, Number, Number)>) {
-  spans = runs.map(((is_alpha, a, b)) => Span {
-    team: if is_alpha { "ALPHA" } else { "NEED" },
-    first: min(a, b),
-    last: max(a, b),
-  })
-
-  if encode(spans) is some(line) { expect parse(line.lower_ascii()) == spans }
-}
-
-test "a request reads back, whatever the call signs" (runs: List<(NameDraft, Number, Number)>) {
+test "any request reads back, in either case" (runs: List<(NameDraft, Number, Number)>) {
   spans =
     runs.map(((team, a, b)) => Span { team: team.to_name(), first: min(a, b), last: max(a, b) })
-  if encode(spans) is some(line) { expect parse(line) == spans and is_request(line) }
+  line = encode(spans) else return
+  expect parse(line) == spans and is_request(line)
+  expect parse(line.lower_ascii()) == spans
 }
 
 test "a malformed request is refused" {

@@ -40,13 +40,6 @@ test "an ack of any shape reads back, in any order and case" (draft: AckDraft, s
   expect parse(" {encode_ack(reordered).lower_ascii().replace(" ", "\t ")}\r") == :ack(written)
 }
 
-test "what is written reads back" (access: Access, search: Search, own: Number, heard: Number?) {
-  seen: List<Id> = if heard is some(number) { [Id { team: "SEEN", number }] } else { [] }
-  changes: List<Change> = [:search(search), :hazard("SEEN", :cleared), :access(access)]
-  written = Message(Id { team: "A-1", number: own }, "SEEN", changes, seen)
-  expect parse(encode(written)) == :message(written)
-}
-
 test "a message of any shape reads back" (draft: MessageDraft) {
   written = draft.to_message()
   expect parse(encode(written)) == :message(written)
