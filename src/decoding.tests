@@ -1,4 +1,4 @@
-// Whole exercises, checked against the model.
+// Decoding, without commands or logs: against the model, and on messages that may say anything.
 import random
 import ./ack { Ack }
 import ./board { Board, Report, hazards_in }
