@@ -4,7 +4,6 @@ import server/scenarios {
   CommandResult, becomes_true, check_all_or_nothing, check_concurrent, read_file, run_command,
   start_command, write_file,
 }
-import ./commands { check_exercise }
 import ./drafts { MessageDraft }
 import ./samples { line, lines }
 import ./scenes {
@@ -946,10 +945,6 @@ test "a live feed that has waited for the log stops if it then can't save" with 
       == "sitrep: A:2 MILL hazard GAS present: MAY NOT BE SAVED\nsitrep: hq: the disk is full\n"
     expect read_file("hq") == "# sitrep log of HQ\n"
   })
-}
-
-test "every command prints and saves what the model does" (seed: u64) with scenarios {
-  scenarios.run(main, autostart: false, () => check_exercise(seed))
 }
 
 table Concurrent | arguments: Str {

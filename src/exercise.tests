@@ -2,6 +2,7 @@
 // step depends on what the logs have kept.
 import random
 import server/scenarios { CommandResult, read_file, run_command }
+import ./main
 import ./model { Finding, Sent, SentAck, Site, View, random_findings }
 import ./model_text {
   ack_body, board_text, expect_news, lost_news, message_body, nothing_to_send, request_lines,
@@ -129,7 +130,7 @@ fn Exercise.random_acks(self, edit rng: random.Rng) -> List<SentAck> {
   List.filled_by(rng.below(3), _ => @sent_acks[rng.below(@sent_acks.size)])
 }
 
-pub fn check_exercise(seed: u64) {
+fn check_exercise(seed: u64) {
   var rng = random.new(seed)
   var exercise = Exercise { logs: Map.of(teams, team => (team, Saved {})) }
   for team in teams { expect run_command("init {team} {team}") == CommandResult {} }
@@ -154,4 +155,8 @@ pub fn check_exercise(seed: u64) {
     expect run_command("unheard {team} {named.join(" ")}")
       == CommandResult { stdout: unheard_text(exercise.view(team), team, named) }
   }
+}
+
+test "every command prints and saves what the model does" (seed: u64) with scenarios {
+  scenarios.run(main.main, autostart: false, () => check_exercise(seed))
 }
