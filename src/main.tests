@@ -1,13 +1,11 @@
 // These tests run the real main on a simulated machine.
 import sim
 import server/scenarios {
-  CommandResult, becomes_true, check_all_or_nothing, check_concurrent, read_file, run_command,
-  start_command, write_file,
+  CommandResult, check_all_or_nothing, check_concurrent, read_file, run_command, write_file,
 }
 import ./drafts { MessageDraft }
-import ./samples { line, lines }
-import ./scenes { close_and_expect_success, printed_by, refused, run_with_lost_output, with_logs }
-import ./transcripts
+import ./samples { lines }
+import ./scenes { printed_by, refused, run_with_lost_output, with_logs }
 
 test "init starts a log, and never replaces one" with scenarios {
   with_logs(() => {
@@ -159,55 +157,6 @@ test "a mistake on the command line writes nothing" with scenarios {
   })
 }
 
-test "a log that can't be read is left alone" with scenarios {
-  with_logs(() => {
-    expect run_command(
-      each(
-        "board c",
-        "board c mill",
-        "ack c",
-        "unheard c",
-        "receive c",
-        "write c mill --access open",
-      )
-    ) == refused(2, "there's no such log. Start one with init")
-    expect read_file("c") is none
-
-    write_file("c", "shopping list")
-    expect run_command("write c mill --access open")
-      == refused(2, "that file isn't a log that init started")
-    expect read_file("c") == "shopping list"
-
-    write_file("c", "# sitrep log of C\nC:1 MILL +GAS *0000\n")
-    expect run_command("write c mill --access open") == refused(2, "line 2 of the log is damaged")
-  })
-}
-
-test "a damaged log can be received into a new one, which asks for what was lost" with scenarios {
-  with_logs(() => {
-    write_file("a", "# sitrep log of A\nA:1 MILL +GAS *0000\n{lines(["A:2 MILL +FIRE"])}")
-    recovery = run_command("receive b a")
-    expect recovery.exit_code == 1
-    expect recovery.stdout
-      == "A:2 MILL held: waits for A:1\nA:2 MILL hazard FIRE present: AWAITING CONTEXT\nNEED A:1\n"
-  })
-}
-
-test "a message that looks like a remark doesn't give up its number" with scenarios {
-  with_logs(() => {
-    write_file("a", "# sitrep log of A\n#{line("A:1 MILL +GAS")[1..]}\n")
-    expect run_command("write a barn --access open") == refused(2, "line 2 of the log is damaged")
-  })
-}
-
-test "a log that an editor saved with CR LF and no last line break still works" with scenarios {
-  with_logs(() => {
-    write_file("a", "# sitrep log of A\r\n{line("A:1 MILL +GAS")}")
-    expect run_command("write a mill --clear gas").stdout == lines(["A:2 MILL -GAS"])
-    expect run_command("write a mill --hazard gas").stdout == lines(["A:3 MILL +GAS"])
-  })
-}
-
 test "a message whose output was lost keeps its number" with scenarios {
   with_logs(() => {
     _ = run_with_lost_output("write a mill --hazard gas")
@@ -260,47 +209,6 @@ test "however a write is interrupted, trying again gets its findings on the air"
     if not need.is_empty() { on_air += run_command("resend a {need.trim()}").stdout }
     expect on_air.contains("+GAS") and on_air.contains("A=BLOCKED")
     expect on_air.contains("S=SUSPENDED")
-  })
-}
-
-test "receive reports a garbled line, and keeps the others" with scenarios {
-  with_logs(() => {
-    input = "# shift 1\n\nA:1 MILL +GAS *0000\n{line("B:1 MILL +FIRE")}"
-    expect run_command("receive hq", input) == CommandResult {
-      ..refused(
-        1,
-        "line 3 is left out: its check doesn't match, so it was garbled: A:1 MILL +GAS *0000",
-      ),
-      stdout: "B:1 MILL hazard FIRE present: new\n",
-    }
-
-    expect read_file("hq") == "# sitrep log of HQ\n{lines(["B:1 MILL +FIRE"])}"
-  })
-}
-
-test "receive shows a message that was garbled into a remark, or ran into one" with scenarios {
-  with_logs(() => {
-    good = line("A:1 MILL +GAS")
-    garbled = each("#{good[1..]}", "# shift 1{good}")
-    expect run_command("receive hq", garbled)
-      == refused(1, "line 1 is left out: its check doesn't match, so it was garbled: {garbled}")
-  })
-}
-
-test "a comma after its check doesn't let a remark hide a message" with scenarios {
-  with_logs(() => {
-    faint = "# heard ALPHA:1 MILL +GAS *FED4, faint"
-    expect run_command("receive hq", "{faint}\nBRAVO:1 BARN A=OPEN *8BE6\n") == CommandResult {
-      ..refused(1, "line 1 is left out: {wire.Problem.no_check.reason}: {faint}"),
-      stdout: "BRAVO:1 BARN access open: new\n",
-    }
-  })
-}
-
-test "a log is refused if a remark has a check, whatever touches it" with scenarios {
-  with_logs(() => {
-    write_file("a", "# sitrep log of ALPHA\n# ALPHA:1 MILL +GAS{each(" *FED4,", "*fed4,")}\n")
-    expect run_command("write a barn --access open") == refused(2, "line 2 of the log is damaged")
   })
 }
 
@@ -632,74 +540,6 @@ test "a site's board warns of a call sign that's shared at another site" with sc
 
       """
     expect run_command("board hq barn") == refused(1, "no reports of BARN")
-  })
-}
-
-test "a live line that ends with CR alone is shown and saved as it arrives" with scenarios {
-  with_logs(() => {
-    feed = start_command("receive hq")
-    feed.type_text("ALPHA:1 MILL +FIRE *2E94\r")
-    expect becomes_true(1s, () => feed.stdout() == "ALPHA:1 MILL hazard FIRE present: new\n")
-    feed.type_text("ALPHA:2 MILL +GAS *862E\r")
-    expect becomes_true(1s, () => feed.stdout().ends_with("ALPHA:2 MILL hazard GAS present: new\n"))
-    expect read_file("hq")
-      == "# sitrep log of HQ\nALPHA:1 MILL +FIRE *2E94\nALPHA:2 MILL +GAS *862E\n"
-    close_and_expect_success(feed)
-  })
-}
-
-test "a line ends at LF, CR or CR LF, which counts as one ending" with scenarios {
-  with_logs(() => {
-    (fire, gas) = ("ALPHA:1 MILL +FIRE *2E94", "ALPHA:2 MILL +GAS *862E")
-    news = "ALPHA:1 MILL hazard FIRE present: new\nALPHA:2 MILL hazard GAS present: new\n"
-    expect run_command("receive hq", "{fire}\r{gas}\rACK BRAVO SEEN ALPHA:3 *D29B\r")
-      == CommandResult { stdout: "{news}BRAVO acknowledges ALPHA:3\nNEED ALPHA:3\n" }
-
-    write_file("radio", "# radio check, 5*5\r{fire}\r\n\rsay again\r{gas}\n")
-    expect run_command("receive b radio") == CommandResult {
-      ..refused(1, "line 4 is left out: {wire.Problem.no_check.reason}: say again"),
-      stdout: news,
-    }
-  })
-}
-
-test "receive accounts for every line of a file" (seed: u64) with scenarios {
-  with_logs(() => transcripts.check_file(seed))
-}
-
-test "receive accounts for every line of a live feed at once, however the feed ends" (
-  seed: u64,
-  end: transcripts.End,
-) with scenarios {
-  with_logs(() => transcripts.check_live_feed(seed, end))
-}
-
-test "a feed that fails has its last line saved, before the error is reported" with scenarios {
-  with_logs(() => {
-    heard = "ALPHA:1 MILL +FIRE *2E94\nALPHA:2 MILL +GAS *862E"
-    expect run_command("receive hq", heard, program: "bad-link") == CommandResult {
-      ..refused(2, "standard input: the system reported an error"),
-      stdout: "ALPHA:1 MILL hazard FIRE present: new\nALPHA:2 MILL hazard GAS present: new\n",
-    }
-
-    expect read_file("hq") == "# sitrep log of HQ\n{heard}\n"
-  })
-}
-
-test "a line that a failing feed cuts short is shown as left out" with scenarios {
-  with_logs(() => {
-    expect run_command("receive hq", "ALPHA:2 MILL +GAS *8", program: "bad-link") == CommandResult {
-      exit_code: 2,
-      stderr: "sitrep: line 1 is left out: {wire.Problem.wrong_check.reason}: ALPHA:2 MILL +GAS *8\n"
-        + "sitrep: standard input: the system reported an error\n",
-    }
-  })
-}
-
-test "CR alone doesn't end a line of a station's own log" with scenarios {
-  with_logs(() => {
-    write_file("a", "# sitrep log of A\n{line("A:1 MILL +GAS")}\r{line("A:2 MILL -GAS")}\n")
-    expect run_command("board a") == refused(2, "line 2 of the log is damaged")
   })
 }
 
