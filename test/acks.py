@@ -1,16 +1,13 @@
 #!/usr/bin/env python3
 """Checks acks and `unheard` on a large log, and that neither stations nor counters slow them."""
-import binascii
 import os
 import subprocess
+
+from wire import line
 
 HAZARDS = 100_000
 HUGE = 2**63 - 1
 STATIONS = sorted(f"T{n}" for n in range(50_000))
-
-
-def line(body):
-    return f"{body} *{binascii.crc_hqx(body.encode(), 0xFFFF):04X}\n"
 
 
 def run(command, *arguments, bodies=()):

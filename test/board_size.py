@@ -1,8 +1,9 @@
 #!/usr/bin/env python3
 """Checks that the board grows in step with the messages, in each way that they can crowd a field."""
-import binascii
 import os
 import subprocess
+
+from wire import line
 
 CROWDS = {
     "held": lambda n: f"A:{n + 2} MILL +GAS",
@@ -20,7 +21,7 @@ def board_size(crowd, count):
         log.write("# sitrep log of HQ\n")
         for n in range(count):
             for body in (crowd(n), f"B:{n + 2} S{n} +FIRE"):
-                log.write(f"{body} *{binascii.crc_hqx(body.encode(), 0xFFFF):04X}\n")
+                log.write(line(body))
     return len(subprocess.check_output([os.environ["PROGRAM"], "board", "hq.log"]))
 
 

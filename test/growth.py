@@ -1,9 +1,10 @@
 #!/usr/bin/env python3
 """Checks that no pattern of counters makes a log far slower than a plain one of the same size."""
-import binascii
 import os
 import random
 import subprocess
+
+from wire import line
 
 SIZE = 60_000
 
@@ -14,7 +15,7 @@ def seconds_to_decode(messages):
         log.write("# sitrep log of HQ\n")
         for site, (source, counters) in enumerate(messages):
             body = " ".join([source, f"S{site}", "+GAS"] + (["SEEN", *counters] if counters else []))
-            radio.write(f"{body} *{binascii.crc_hqx(body.encode(), 0xFFFF):04X}\n")
+            radio.write(line(body))
     start = os.times().children_user
     for arguments in (["receive", "hq.log", "radio"], ["board", "hq.log"]):
         subprocess.run([os.environ["PROGRAM"], *arguments], stdout=subprocess.DEVNULL, check=True)

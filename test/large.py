@@ -1,9 +1,10 @@
 #!/usr/bin/env python3
 """Pipes 100,000 shuffled messages into the built program, and checks every value on its board."""
-import binascii
 import os
 import random
 import subprocess
+
+from wire import line
 
 TEAMS = [f"T{n}" for n in range(12)]
 rng = random.Random(1)
@@ -27,7 +28,7 @@ def exercise(size):
         standing[site] = unseen + [(team, counts[team], value)]
         seen = "".join(f" {t}:{n}" for t, n in counts.items() if n and t != team)
         body = f"{team}:{counts[team]} {site} A={value.upper()}{seen and ' SEEN'}{seen}"
-        lines.append(f"{body} *{binascii.crc_hqx(body.encode(), 0xFFFF):04X}\n")
+        lines.append(line(body))
     return lines, {(s, v, f"{t}:{n}") for s, reports in standing.items() for t, n, v in reports}
 
 
