@@ -1,16 +1,75 @@
 # sitrep
 
-Writes and decodes rescue teams' short radio updates about building access, hazards and search
-progress. Each message has only the fields that changed, and counters for the reports that its
-author had seen. So however messages arrive, `sitrep` can tell a correction from a disagreement.
+Rescue teams in an exercise report building access, hazards and search progress in short radio
+messages, which can arrive late, out of order or not at all. `sitrep` is a terminal command that
+writes those messages, and turns the ones you hear into a board of what's known about each site.
 
-Build it with `stet release -o out/sitrep`, and put `out` on your PATH.
+Each message says which others its author had seen, so `sitrep` can tell a correction from a
+disagreement. A value replaces another only if its sender had seen the earlier one. Otherwise both
+stay on the board.
+
+## How to read a message
+```text
+BRAVO:1 SCHOOL A=BLOCKED +GAS SEEN ALPHA:1 *FFD3
+```
+
+| Part | What it means |
+|-|-|
+| `BRAVO:1` | This is the first message from the team whose call sign is Bravo. |
+| `SCHOOL` | It's about this site. |
+| `A=BLOCKED` | Access is blocked. `S=` would say how far the search has got. |
+| `+GAS` | This hazard is present. `-GAS` would be an all-clear. |
+| `SEEN ALPHA:1` | These **counters** say what Bravo had seen. `ALPHA:3` would mean Alpha's messages 1 to 3. |
+| `*FFD3` | This **check** catches a line that was garbled on the air. |
+
+The rest of this page uses these words too:
+- A **station** is a team or a coordinator. Each has its own call sign, and its own **log**, which
+  is a file of all that it has sent and received.
+- A site's **fields** are its access, its search and each of its hazards. A **report** is what one
+  message says about one field, so reporting a fire never replaces a gas leak.
+- A message is **held** while your station lacks something that its author had seen. Its hazards are
+  shown at once, marked AWAITING CONTEXT, but its all-clears and other reports wait.
+- A message is **decoded** as soon as all that its author had seen is decoded. Its reports then go
+  on the board, and your station counts as having seen it.
+- A decoded report **stands** until someone who had seen it reports on the same field of that site.
+  Different values that stand together are marked DISPUTED.
+- A **request**, such as `NEED ALPHA:2-4,7 BRAVO:1`, names the messages that a station is missing.
+- An **ack**, such as `ACK HQ SEEN ALPHA:2 *80F5`, tells others which messages a station has
+  decoded, including its own.
+
+## Before you go in
+`sitrep board LOG SITE` shows what's known of one building. It can make the building look safer than
+it is in these ways:
+
+- **A held "blocked" isn't shown.** The board can still say "open", with no mark. Look under HELD
+  for the site, and get what its message waits for.
+- **A missing message could be about your site.** Look under REQUEST. If `board` says only
+  `no reports of BARN`, run `request` too. A team's last message isn't known to be missing until an
+  ack or a later message counts it.
+- **`receive` can announce an all-clear while a newer report of that hazard is held.** Read the
+  board, which has both.
+- **A mistyped all-clear makes a site that looks safe.** `write alpha.log mil --clear gas` is sent
+  with no warning, and MIL's board then says "cleared" while MILL has gas.
+- **If `receive` loses its output or is killed, you may have missed a hazard.** Read the board,
+  since a retry counts what was saved as repeats. When output is lost, the hazards that were just
+  saved go to standard error, marked SAVED BUT NOT SHOWN. A run that's killed may not have shown
+  them at all.
+- **If two logs share a call sign, one radio's all-clear can replace the other's hazard.** Give each
+  log its own, since nothing else tells them apart.
 
 ## An example
-Each team and coordinator keeps its own log. Here, files and pipes stand in for the radio. Bravo
-hears Alpha and corrects it, Charlie hears nobody, and HQ misses Alpha's message.
+Build the program from this folder, and put it on your PATH:
+
+```sh
+stet release -o out/sitrep
+export PATH="$PWD/out:$PATH"
+```
+
+Here, files and pipes stand in for the radio. Bravo hears Alpha and corrects it, Charlie hears
+nobody, and HQ misses Alpha's message.
 
 ```console
+$ cd "$(mktemp -d)"
 $ for station in alpha bravo charlie hq; do sitrep init $station.log $station; done
 $ sitrep write alpha.log school --access open --search underway | tee a1
 ALPHA:1 SCHOOL A=OPEN S=UNDERWAY *E66D
@@ -25,12 +84,18 @@ $ sitrep receive hq.log b1
 BRAVO:1 SCHOOL held: waits for ALPHA:1
 BRAVO:1 SCHOOL hazard GAS present: AWAITING CONTEXT
 NEED ALPHA:1
+```
+
+Bravo left the search out of its message, since that hadn't changed. HQ holds the message, but sees
+the gas at once. Any station that has Alpha's message can answer HQ's request.
+
+```console
 $ sitrep resend bravo.log NEED ALPHA:1 | sitrep receive hq.log
 ALPHA:1 SCHOOL access open: DISAGREES with limited (CHARLIE:1)
 ALPHA:1 SCHOOL search underway: new
 BRAVO:1 SCHOOL access blocked: DISAGREES with limited (CHARLIE:1); corrects open (ALPHA:1)
 BRAVO:1 SCHOOL hazard GAS present: new
-$ sitrep board hq.log
+$ sitrep board hq.log school
 SITES
   SCHOOL  access      blocked   BRAVO:1    DISPUTED
   SCHOOL  access      limited   CHARLIE:1  DISPUTED
@@ -45,15 +110,18 @@ HELD
 
 REQUEST
   none
+$ sitrep board hq.log schol  # A mistyped name mustn't look like a safe building.
+sitrep: no reports of SCHOL
 $ sitrep write hq.log school --access blocked  # HQ has seen both sides, so this settles it.
 HQ:1 SCHOOL A=BLOCKED SEEN ALPHA:1 BRAVO:1 CHARLIE:1 *F1FD
 ```
 
-## When the last message is lost
-No later message shows that it exists, but an ack does. An ack says which messages a station has
-decoded. Here HQ misses Alpha's report of gas. HQ's ack tells Alpha so, and Alpha's tells HQ.
+### When the last message is lost
+No later message shows that it exists, but an ack does. In this new exercise, HQ misses Alpha's
+report of gas. HQ's ack tells Alpha so, and Alpha's tells HQ.
 
 ```console
+$ cd "$(mktemp -d)"
 $ for station in alpha hq; do sitrep init $station.log $station; done
 $ sitrep write alpha.log mill --access open | sitrep receive hq.log
 ALPHA:1 MILL access open: new
@@ -82,192 +150,162 @@ for DELTA, resend ALPHA:1-2
 **A silent team is listed only if it's named,** as Delta is here. A log knows only of the teams that
 sent its messages and acks, or are counted in them.
 
-## One site
-A team at the door of the mill asks what's known of it. Given a site, `board` leaves out the others.
-
-```console
-$ for station in alpha hq; do sitrep init $station.log $station; done
-$ sitrep write alpha.log mill-2 --access open
-ALPHA:1 MILL-2 A=OPEN *7D68
-$ sitrep write alpha.log mill --hazard gas
-ALPHA:2 MILL +GAS *862E
-$ sitrep receive hq.log alpha.log
-ALPHA:1 MILL-2 access open: new
-ALPHA:2 MILL hazard GAS present: new
-$ sitrep board hq.log mill
-SITES
-  MILL  hazard GAS  present  ALPHA:2
-
-DISAGREEMENTS
-  none
-
-HELD
-  none
-
-REQUEST
-  none
-$ sitrep board hq.log mil  # A mistyped name mustn't look like a safe building.
-sitrep: no reports of MIL
-```
-
-The request is the whole log's, since a missing message could be about any site. Warnings of shared
-call signs are all printed too.
-
 ## Commands
 | Command | What it does |
 |-|-|
-| `init LOG CALL-SIGN` | Starts a station's log. Give each log its own call sign. |
-| `write LOG SITE` | Saves and prints a message. It takes `--access open\|limited\|blocked`, `--search pending\|underway\|suspended\|complete`, and any number of `--hazard NAME` and `--clear NAME`. |
-| `receive LOG [FILE]` | Decodes a file, another station's log, or standard input as it arrives. Saves and shows acks too. |
-| `board LOG [SITE]` | Shows the sites, disagreements, held messages and request. Given a site's whole name, in any case, it leaves out the other sites. |
-| `request LOG` | Prints just the request, such as `NEED ALPHA:2-4,7 BRAVO:1`, if there is one. |
-| `resend LOG REQUEST` | Prints those messages, if the log has them. `ALPHA:5-` means all from 5 on. |
-| `ack LOG` | Prints an ack of all that the station has decoded. It uses no number, doesn't change the log, and is refused whenever `write` is. |
-| `unheard LOG [CALL-SIGN...]` | Shows who hasn't acknowledged each present hazard on the board, standing or held, and what to resend to them. That can include messages that this log lacks. |
+| `init LOG CALL-SIGN` | It starts a station's log. |
+| `write LOG SITE` | It saves and prints a message. Give it `--access open\|limited\|blocked`, `--search pending\|underway\|suspended\|complete`, and any number of `--hazard NAME` and `--clear NAME`. Access and search have no other values, but a hazard can have any name. |
+| `receive LOG [FILE]` | It saves and shows the messages and acks in a file, in another station's log, or on standard input as they arrive. |
+| `board LOG [SITE]` | It shows the sites, disagreements, held messages and request. Given a site's whole name, in any case, it leaves out the other sites, but keeps the whole request and every warning of a shared call sign. |
+| `request LOG` | It prints the request, if there is one. That names the missing messages that held ones wait for or saved acks count. |
+| `resend LOG REQUEST` | It prints those messages, if the log has them. `ALPHA:5-` means all from 5 on. |
+| `ack LOG` | It prints an ack of all that the station has decoded. That uses no number, and doesn't change the log. |
+| `unheard LOG [CALL-SIGN...]` | It shows which other stations haven't acknowledged each present hazard on the board, standing or held, and what to resend to them. That can include messages that this log lacks. |
 
-A fresh finding of a hazard, or of blocked or limited access, counts as a change. So `write` always
-sends those, under a new number, even if the board already shows them.
+`write` sends only what has changed, except that it always sends a hazard, or blocked or limited
+access, even if the board already shows it. `write` and `ack` are refused, in the same words, if the
+log knows that its call sign is shared, or that one of its own messages is missing or held.
 
-A station acknowledges its own messages, those that its acks count, and those that its messages had
-seen. A request names what saved acks count, as well as what held messages wait for.
+A station has **acknowledged** its own messages, those that any of its acks counts, and those that
+any of its messages had seen, even a held one.
+
+`receive` takes lines that end with LF, CR or CR LF. It passes over blank lines, requests and
+**remarks**, which begin with `#`. If any other line isn't a message or an ack, it shows that line
+on standard error as left out, and keeps the rest.
 
 The exit code is 1 if a line was left out, `write` or `ack` was refused, there was nothing to resend
 or `board` had no reports of its site. It's 2 for a mistake in the command or trouble with a file,
 and 3 if output was lost.
 
-A message has its sender and number, the site, the changes (`+` for a hazard, `-` for one that's
-cleared), the counters and a check. `SEEN ALPHA:3` means Alpha's messages 1 to 3. The check is the
-CRC-16/CCITT-FALSE of the words before it, in capitals and with single spaces. It catches noise, but
-doesn't stop forgery. An ack has `ACK`, its sender, counters that include its own, and a check.
+## Other limits
+The limits that matter most are under [Before you go in](#before-you-go-in).
 
-`receive` takes lines that end with LF, CR or CR LF. It passes over blank lines, requests and
-remarks, which begin with `#`. But a line is never a remark if it has `*` and then four hexadecimal
-digits, in either case, whatever touches them, since it may hide a message. That catches
-`# the *dead* battery` too: `receive` shows it as left out, and a log that has it is refused as
-damaged.
+### Missing messages and acks
+- A held message doesn't count as seen. What you write replaces nothing in it, so you can't clear
+  its hazard until it's decoded. Nor does your ack count it.
+- A message that's lost for good stays in the request. All that had seen it are held for good,
+  including its team's later ones.
+- An ack is believed for good. If it counts messages that were never sent, they stay in the request,
+  and their team can't write from a log that has that ack.
+- A call sign that's no longer used is still listed by `unheard` for each new hazard.
 
-## Limits
-- **A held "blocked" isn't shown.** A held message shows only its hazards, so the board can still
-  say "open", with no mark. Look under HELD for the site, and get what its message waits for.
-- **`no reports of BARN` can be said while one is missing.** It doesn't give the request, so run
-  `request` too.
-- **Never write from a log that was edited, cut short or restored from a copy.** Start one with a
-  new call sign, and receive the old log into it: `sitrep init new.log alpha-2`, and then
-  `sitrep receive new.log alpha.log`. Each message has a check, but a log as a whole has none. So one
-  that has lost its last lines reuses numbers, and one whose heading was changed or cut writes as
-  another team. A hard link to a log becomes an old copy at the next save.
-- **Give each log its own call sign.** Nothing else tells two logs apart. If two different messages
-  have one number, both are kept, and the board warns of it. From then on, no report from that call
-  sign is replaced, so its disagreements can't be settled by radio. Until a station has both
-  messages, it can't notice, and one radio's all-clear can replace the other's hazard. Once it
-  knows, `unheard` takes that station to have acknowledged nothing, and nobody to have acknowledged
-  its messages.
-- **A call sign that's found to be shared does more harm.** Its cleared hazards come back on the
-  board, and `receive` warns only of the call sign. The request doesn't ask for the other radio's
-  messages. Thousands of its reports on one field make commands slow (see Size, below).
-- **An ack is believed for good.** If it counts messages that were never sent, they stay in the
-  request, and their team can't write from a log that has that ack. A call sign that's no longer
-  used is still listed by `unheard` for each new hazard.
-- **The check has only 16 bits,** since air time is short. A line whose check doesn't match never
-  reaches the board. But about one garbled line in 65,536 still matches, and is believed if it also
-  reads as a message. One lost character can be enough: `BRAVO:2 BLOCK-339 +GAS *6AB2` is believed
-  without its 9. If the true message comes too, BRAVO counts as shared, and can't write once its own
-  log has both.
-- **A held message doesn't count as seen,** though its hazards are shown. What you write replaces
-  nothing in it, so you can't clear its hazard until it's decoded. Nor does your ack count it.
-- **A message that's lost for good holds all that had seen it for good,** including its team's later
-  ones, and stays in the request.
-- **`receive` can announce an all-clear while a newer report of that hazard is held.** The board has
-  both.
-- **A mistyped all-clear makes a site that looks safe.** `write alpha.log mil --clear gas` is sent
-  with no warning, and MIL's board then says "cleared" while MILL has gas.
-- **`receive` doesn't read its feed while it's saving.** On a very large log, a hazard can wait for
-  two of its saves (see Size, below), as well as a second for another command.
-- **Access and search have only the values above.** A hazard can have any name.
-- **If `receive` loses its output or is killed, read `board`.** A retry counts what was saved as
-  repeats. When output is lost, the hazards that were just saved go to standard error, marked SAVED
-  BUT NOT SHOWN. A run that's killed may not have shown them at all.
+### Damaged logs
+- **Never write from a log that was edited, cut short or restored from a copy.** Each message has a
+  check, but a log as a whole has none. So one that has lost its last lines reuses numbers, and one
+  whose heading was changed or cut writes as another team. A hard link to a log becomes an old copy
+  at the next save.
+- A log with a damaged message or ack is refused.
+- In either case, start a log with a new call sign, and receive the old one into it:
+  `sitrep init new.log alpha-2`, and then `sitrep receive new.log alpha.log`.
 
-## What's proved and what's tested
-These rules are proved for any messages and acks, once they've been read from text. Each is about
-a command that succeeds, unless it names a failure.
+### Shared call signs
+- A station can't notice that a call sign is shared until it has two different messages with one
+  number. It keeps both, and the board warns of it.
+- From then on, no report from that call sign is replaced, so its disagreements can't be settled by
+  radio. Its cleared hazards come back on the board, and `receive` warns only of the call sign.
+- `unheard` takes that station to have acknowledged nothing, and nobody to have acknowledged its
+  messages. The request doesn't ask for the other radio's messages.
 
-They all know a message by its call sign and number. So if two logs share a call sign and nobody has
-noticed, seeing or acknowledging one ALPHA:1 passes for seeing the other too (see Limits).
+### Garbled lines
+- The check is the CRC-16/CCITT-FALSE of the words before it, in capitals and with single spaces. It
+  catches noise, but doesn't stop forgery.
+- It has only 16 bits, since air time is short. About one garbled line in 65,536 still matches, and
+  is believed if it also reads as a message. One lost character can be enough:
+  `BRAVO:2 BLOCK-339 +GAS *6AB2` is believed without its 9. If the true message comes too, BRAVO
+  counts as shared, and can't write once its own log has both.
+- A line is never a remark if it has `*` and then four hexadecimal digits, in either case, whatever
+  touches them, since it may hide a message. That catches `# the *dead* battery` too: `receive`
+  shows it as left out, and a log that has it is refused as damaged.
 
-- **The board.** A decoded report stands unless a decoded message that had seen it sets the same
-  field of the same site. Reports from a call sign that's known to be shared always stand.
-- **Its rows.** They list every report that stands and every held hazard, and nothing else. So a
-  hazard that has arrived has a row, unless someone who had seen it has reported on it since. A held
-  hazard is marked as awaiting context. A standing value is marked as disputed, and is among the
-  disagreements, exactly when a different one stands too.
-- **One site's board.** The rows, disagreements and held messages that are picked for it are exactly
-  that site's, with the marks that they have on the whole board. Printing just those is only tested.
-  A site with any report gets a board, even if that report is held. For any other name, `board`
-  prints nothing on standard output, and exits with 1. Looking at a board, whole or for one site,
-  changes no file, even if it fails.
-- **Order.** Arrival order, repeats and acks don't change which messages are held or which reports
-  stand. A message is held exactly until all that its author had seen is decoded.
-- **`receive`.** It has a line for each report that it has just decoded, each hazard that it has
-  just held, and each new ack. A report corrects or confirms those that it replaces, and disagrees
-  or agrees with the others that stood on its field. So a value that's called corrected is off the
-  board, and a different one that stays is called a disagreement. But if a call sign is later found
-  to be shared, its corrected values come back, and `receive` only warns of the call sign. If it
-  saves messages and then can't print, it writes each of their hazards to standard error.
-- **`write`.** A new message has every hazard and any blocked or limited access that you give, each
-  other value that's a change, as NOTES.md defines it, and no other field. Those hazards have rows
-  on every board that has the message, and that access on every board that has decoded it, until
-  someone who had seen it reports on them. Its counters cover exactly what your station has decoded,
-  and no message in your log has its number. It's refused only if your call sign is known to be
-  shared, or one of your own messages is missing or held. Nothing is printed until the log has been
-  updated, and then just that message.
-- **Requests.** A request has exactly the messages that held ones had seen or saved acks count, and
-  that haven't arrived. `resend`'s answer has each message that was asked for and that the log has,
-  once, and no other.
-- **`ack`.** It has the station's call sign, counts exactly what's decoded, changes no file, and is
-  refused just when `write` is. If you have a station's ack and your request is empty, you have
-  every message that it had decoded, so long as no two messages share a number.
-- **`unheard`.** Another station that the log knows of, or that you name, is listed for a present
-  hazard on the board exactly when it hasn't acknowledged that message, as NOTES.md defines it. So
-  one that you name and haven't heard from is listed for them all, whatever others say. What to
-  resend is exactly those messages and all that they had seen, less what it has acknowledged.
-  Arrival order and repeats change neither.
-- **Remarks.** A line that has `*` and then four hexadecimal digits never counts as a remark. Any
-  other does if it begins with `#`.
-- **The log.** `init` never replaces one. Saving keeps all that the file had, and adds a line for
-  each new message or ack, and no other line. A message that's written or received has at least one
-  field, none twice, and at most one counter for each other team. An ack has at most one for each
-  team.
+### Very large exercises
+- Each command reads the whole log. For 100,000 messages from 12 teams, that takes a second or two
+  and about 350 MB. From 50 teams, it takes 2 to 4 seconds and about 1.1 GB.
+- `receive` doesn't read its input while it's saving. So on such a log, a hazard can wait for two of
+  its saves, as well as a second for another command.
+- If thousands of reports stand on one field, from as many teams or from a shared call sign, the
+  time and `receive`'s output grow as their square. A request with thousands of gaps takes seconds
+  more.
+- `unheard` takes time for each counter of each message that it lists, once for each station that it
+  lists there. Twelve silent teams and 100,000 hazards take 3 to 5 seconds. A thousand teams whose
+  messages each count hundreds of the others take about 20.
 
-Otherwise, the proofs stop at text and at the disk. These are only tested:
-- Spelling and parsing messages, acks and requests, and so that a log reads back. Generated ones
-  have any names, fields and counters.
-- Refusing a garbled line. Its check is compared at run time, on the air and in the log. Tests
-  try single wrong characters and lines that are cut short, and that no wrong byte loses a message
-  silently. Of other garbling, even a lost character, about one line in 65,536 has a check that
-  still matches.
-- Turning rows and verdicts into words, sorting and laying them out, and the lines that say what a
-  held message waits for. The same goes for the words and order of acks' and `unheard`'s lines, and
-  that `unheard` prints no others.
-- That a printed board has all the rows, disagreements and held messages that were picked for it,
-  and no others, and that a site's has the whole request and every warning.
-- That each command passes on the right options and input, and that its answer reaches the screen.
-  For this and the wording, random exercises compare every character that the commands print and
-  save with a model that has no counters. Shared call signs aren't in the model. Their text is
-  tested by examples, and for not depending on arrival order.
-- That `receive` takes each line as a message or an ack, or shows it as left out, unless it's blank,
-  a remark or a request. Generated feeds have every line ending, come in any pieces, and close or
-  fail.
-- That a hazard is shown at once on a live feed, within about a second however long the log is busy,
-  and even if it can't be saved. That all that arrived is saved once the log is free.
-- That `receive` notices lost output, and then says that the messages are saved.
-- That `write` says what to resend if its output is lost, or it's run again.
-- The log's contents, with two commands at once, a kill, a power cut or a failing disk.
-- Size. The board grows in step with the number of messages, however many are on one field. Each
-  command reads the whole log. For 100,000 messages from 12 teams, that takes a second or two and
-  about 350 MB. From 50 teams, it takes 2 to 4 seconds and about 1.1 GB. But if thousands of reports
-  stand on one field, from as many teams or from a shared call sign, the time and `receive`'s news
-  grow as their square. A request with thousands of gaps takes seconds more.
-- That huge counters slow nothing. `unheard` also takes time for each counter of each message that
-  it lists, once for each station that it lists there. Twelve silent teams and 100,000 hazards take
-  3 to 5 seconds. A thousand teams whose messages each count hundreds of the others take about 20.
+## What's proved and what's only tested
+The rules in the next two lists are proved, for any messages and acks. Reading those from text,
+putting the answers into words and surviving a crash are only tested.
+
+Each proof is about a command that succeeds, unless it names a failure. They all know a message by
+its call sign and number. So if two logs share a call sign and nobody has noticed, seeing or
+acknowledging one ALPHA:1 passes for seeing the other too.
+
+### Proved for a team at a door
+- **A hazard that has arrived has a row,** on the whole board and on its site's, unless someone who
+  had seen it has reported on it since. A held one is marked as awaiting context.
+- **Every hazard, and any blocked or limited access, that you give `write` is in its message.** That
+  access has a row on every board that has decoded the message, until someone who had seen it
+  reports on that site's access.
+- **A decoded report stands unless a decoded message that had seen it sets the same field of the
+  same site.** Reports from a call sign that's known to be shared always stand.
+- **No disagreement is hidden.** The rows list every report that stands and every held hazard, and
+  nothing else. A standing value is marked as disputed, and is among the disagreements, exactly when
+  a different one stands too.
+- **Arrival order, repeats and acks don't change which reports stand or which messages are held.** A
+  message is held exactly until all that its author had seen is decoded.
+- **A name with no reports gets no board.** `board` then prints nothing on standard output, and
+  exits with 1. A site with any report gets one, even if that report is held. The rows,
+  disagreements and held messages that are picked for it are exactly that site's, with their marks
+  on the whole board.
+
+### Proved of each command
+- `init` never replaces a log. Saving keeps all that the file had, and adds a line for each new
+  message or ack, and no other line. `board` and `ack` change no file, even if they fail.
+- `write` also sends each other value that's a change, as NOTES.md defines it, and no other field.
+  Its counters cover exactly what your station has decoded, and no message in your log has its
+  number. It's refused only for the reasons under Commands. Nothing is printed until the log has
+  been updated, and then just that message.
+- `receive` has a line for each report that it has just decoded, each hazard that it has just held,
+  and each new ack. A report corrects or confirms those that it replaces, and disagrees or agrees
+  with the others that stood on its field. So a different value that stays is called a disagreement,
+  and one that's called corrected is off the board, unless its call sign is later found to be
+  shared.
+- If `receive` saves messages and then can't print, it writes each of their hazards to standard
+  error. While its input is open, it never waits for a busy log for more than a second at a time.
+- A request has exactly the messages that held ones had seen or saved acks count, and that haven't
+  arrived. `resend`'s answer has each message that was asked for and that the log has, once, and no
+  other.
+- `ack` gives the station's call sign, counts exactly what's decoded, and is refused just when
+  `write` is. If you have a station's ack and your request is empty, you have every message that it
+  had decoded, so long as no two messages share a number.
+- `unheard` lists another station, which the log knows of or you name, for a present hazard on the
+  board exactly when it hasn't acknowledged that message. So one that you name and haven't heard
+  from is listed for them all, whatever others say. What to resend is exactly those messages and all
+  that they had seen, less what it has acknowledged. Arrival order and repeats change neither.
+- A message that's written or received has at least one field, none twice, and at most one counter
+  for each other team. An ack has at most one for each team. A line that has `*` and then four
+  hexadecimal digits never counts as a remark, and any other does if it begins with `#`.
+
+### Only tested
+- **What reaches the screen is only tested.** That covers passing on each command's options and
+  input, the words, order and layout of its answer, and what a held message is said to wait for. It
+  also covers that `board` and `unheard` print all that was picked for them and no more, with a
+  board's whole request and every warning. Random exercises compare every character that's printed
+  and saved with a model that has no counters. Shared call signs aren't in the model, so their text
+  is tested by examples, and for not depending on arrival order.
+- **How soon a hazard is shown is only tested.** On live input it's shown at once, or within about a
+  second however long the log is busy, and even if it can't be saved. All that arrived is saved once
+  the log is free.
+- **Spelling and reading lines is only tested,** and so is reading a log back. Generated messages,
+  acks and requests have any names, fields and counters. A line's check is compared at run time, on
+  the air and in the log. Tests try single wrong characters and lines that are cut short, and check
+  that no wrong byte loses a message silently.
+- **That `receive` accounts for every line is only tested.** Generated input has every line ending,
+  comes in any pieces, and closes or fails.
+- **Recovery is only tested.** Tests check that `receive` notices lost output and says that the
+  messages are saved, and that `write` says what to resend if its output is lost or it's run again.
+  They check the log after two commands at once, a kill, a power cut and a failing disk.
+- **Size and speed are only tested.** Scripts check that the board grows in step with the number of
+  messages, however many are on one field, and that huge counters slow nothing.
+
+## Changing the program
+NOTES.md has the rules that must always hold, and the finer ones that this page leaves out. The code
+starts in src/main.stet, and `receive` is in src/receiving.stet. Each file begins by saying what
+it's for. A change has to pass `stet prove --thorough`, and then `stet test --thorough --scripts`.
