@@ -35,66 +35,46 @@ None.
     it's blank, a remark or a request. That's so however its lines or its feed end.
 
 ## Other rules
+These are the ones that neither SPEC.md nor README.md gives.
+
+### Names and boards
 - Call signs, sites and hazards use A to Z, digits and hyphens, and can't begin with a hyphen. Case
   doesn't matter.
-- Access is open, limited or blocked. A search is pending, underway, suspended or complete. A hazard
-  has any name, and is present or cleared.
-- Each hazard is its own field, so reporting a fire never replaces a gas leak.
-- A held message shows only its present hazards. Its all-clears and other fields wait.
-- A team hasn't seen a message that it's still holding, so its reports replace nothing in it.
-- Two different messages with one number are both kept. From then on, no value from that call sign
-  is replaced. Logs have no tags to tell them apart.
-- A message's check has 16 bits, since air time is short. A log has no check as a whole.
-- Teams that give the same value without hearing each other aren't in dispute. Each of their reports
-  stands until someone who had seen it replaces it.
 - Under SITES, the column of messages is as wide as its longest entry of 30 characters or fewer. A
   longer entry is printed whole, with two spaces before its mark, and widens no other row.
-- A site's board is picked from the whole board, so messages about other sites still count as
-  context, and a held message may be said to wait for one. Its request is the whole log's.
-- A held message counts as a report of its site, even if it has no hazard. That site's board then
-  lists it under HELD, and may have "none" under SITES.
-- `write` leaves out open access, search or an all-clear if its value is the only one that stands
-  and no held message differs. If that leaves nothing, it says so on standard error, uses no number
-  and exits with 0.
-- If `write` has nothing to send, or its output is lost, it names the messages that `resend` would
+- A site's board is picked from the whole board, so a held message may be said to wait for one about
+  another site. If a site's only messages are held, its board may have "none" under SITES.
+
+### `write`
+- It leaves out open access, search or an all-clear if its value is the only one that stands and no
+  held message differs. If that leaves nothing, it says so on standard error, uses no number and
+  exits with 0.
+- If it has nothing to send, or its output is lost, it names the messages that `resend` would
   repeat. It never repeats one itself.
-- `write` and `ack` are refused, in the same words, if the log knows that its call sign is shared, or
-  that one of its own messages is missing or held. A team that loses its log should take a new call
-  sign.
-- A lost message is requested only once a later one or an ack shows that it exists.
+
+### Acks and `unheard`
 - An ack is never held or resent, and never raises its receiver's counters. One whose sender and
   counters match a saved one, in any order, is counted among the repeats. Any other is saved and
   shown, even an older one or the station's own.
-- Of the lines that it reads together, `receive` saves and shows the acks after the messages, in
-  arrival order. Warnings and the request come last.
-- A station has acknowledged all its own messages, those that any of its acks counts, and those that
-  any of its messages, even a held one, had seen. But if the log knows that a call sign is shared,
-  that station has acknowledged nothing, and nobody has acknowledged its messages.
-- `unheard` considers the call signs given, and each sender or counted team in the log, but never
-  the log's own. It sorts hazards by site, name, sender and number, and prints identical lines once.
-- What `unheard` says to resend is the messages for which a station is listed, and all that those
-  had seen, less what it has acknowledged. Where two messages share a number, it follows the
-  counters only of those that report a hazard.
-- In what `receive` takes in, a line ends at LF, CR or CR LF. CR LF is one ending, even if its LF
-  comes late, and a line never waits for that LF. In a station's own log, CR alone ends no line.
-- `receive` passes over blank lines, remarks and requests. It shows any other line that isn't a
-  message or an ack on standard error, and keeps the rest.
-- A remark begins with `#`, and nowhere has `*` and then four hexadecimal digits, in either case. So
-  `#` can't hide a message, on the air or in a log.
-- On a live feed, `receive` gathers lines for a tenth of a second before it shows them.
-- If a feed fails, `receive` treats what had arrived as if the feed had closed, even a line with no
-  ending. Then it reports the error, and exits with 2.
-- If `receive` can't save what it has read, it shows those messages' hazards on standard error,
-  marked MAY NOT BE SAVED, and exits with 2.
-- If another command has the log for a second, counting the time that the last save took, `receive`
-  shows the hazards in the same way, and then each later one as it arrives, even a repeat. After ten
-  more seconds it says what it's waiting for. Once the log is free, it saves all that arrived
-  together, and prints its news.
-- If `receive` saves messages and then loses its output, it shows their hazards on standard error,
-  marked SAVED BUT NOT SHOWN, even one that has since been cleared. It says there that the messages
-  are saved and that `board` shows them, and exits with 3. A retry counts them as repeats. If it had
-  only repeats or acks, it says just that its output was lost.
-- When `receive` stops because it can't save or has lost its output, it takes nothing more from a
-  feed that's still open, not even a line that had begun to arrive.
-- A log with a damaged message or ack is refused. To recover, start a log with a new call sign, and
-  receive the old one into it.
+- `unheard` sorts hazards by site, name, sender and number, and prints identical lines once. Where
+  two messages share a number, what it says to resend follows the counters only of those that report
+  a hazard.
+
+### `receive`
+- CR LF is one ending, even if its LF comes late, and a line never waits for that LF. In a station's
+  own log, CR alone ends no line.
+- On a live feed, it gathers lines for a tenth of a second before it shows them. Of the lines that
+  it reads together, it saves and shows the acks after the messages, in arrival order. Warnings and
+  the request come last.
+- If another command has the log for a second, counting the time that the last save took, it shows
+  the hazards on standard error, marked MAY NOT BE SAVED, and then each later one as it arrives,
+  even a repeat. After ten more seconds it says what it's waiting for. Once the log is free, it
+  saves all that arrived together, and prints its news.
+- It fails in one of the three ways below. In the last two, it takes nothing more from a feed that's
+  still open, not even a line that had begun to arrive.
+
+| What fails | What `receive` does before it reports the error | Exit code |
+|-|-|-|
+| The feed | It treats what had arrived as if the feed had closed, even a line with no ending. | 2 |
+| Saving | It shows the hazards of the unsaved messages on standard error, marked MAY NOT BE SAVED. | 2 |
+| Its output | It shows the hazards that it has just saved, as README.md says, even one that has since been cleared. It adds that the messages are saved and that `board` shows them, unless it had only repeats or acks. | 3 |
