@@ -249,6 +249,7 @@ pub proof fn same_traffic_is_unheard_alike(a: Station, b: Station, named: [Name]
 
   same_messages_decode_alike(a.inbox, b.inbox)
   prove every report: Report { stands(report, a.inbox) == stands(report, b.inbox) } by {
+    // Both boards have the same hazards, since the same reports stand on them.
     arrival_order_is_ignored(a.inbox, b.inbox, report)
   }
 }
