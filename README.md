@@ -196,7 +196,8 @@ The limits that matter most are under [Before you go in](#before-you-go-in).
   at the next save.
 - A log with a damaged message or ack is refused.
 - In either case, start a log with a new call sign, and receive the old one into it:
-  `sitrep init new.log alpha-2`, and then `sitrep receive new.log alpha.log`.
+  `sitrep init new.log alpha-2`, and then `sitrep receive new.log alpha.log`. A team that loses its
+  log should take a new call sign too.
 
 ### Shared call signs
 - A station can't notice that a call sign is shared until it has two different messages with one
